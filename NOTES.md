@@ -1,0 +1,20 @@
+# Notes
+
+## Open questions about the spec
+- **Does driving take time?** The spec lists only stations, so it takes none here. A real floor will
+  need more robots than are recommended. Listing an aisle as a station makes robots queue for it.
+- **Can a station serve several robots at once?** Not here. Two benches are two stations, each with
+  its own line and its share of the visits.
+- **What about a target equal to the capacity?** It isn't beyond it, so it isn't refused. With two
+  working stations or more, the exact throughput only approaches the capacity, but the computed one
+  is rounded, and may meet it at a very large fleet.
+
+## Rules that must always hold
+1. I'm told to buy the smallest fleet whose computed throughput meets my target: never one that
+   falls short, and never a robot more.
+2. A target beyond the busiest station's capacity is refused, and that station is named. No other
+   target is called beyond capacity.
+3. Every addition and multiplication rounds to the nearest representable value.
+4. The throughput and waiting that I read are those of all possible placements of my robots,
+   however enormous or tiny their total weight.
+5. Memory grows with the largest fleet, and not with the fleet times the stations.
