@@ -1,0 +1,84 @@
+// Exact fractions that aren't negative. They hold what the planner typed, so that no rounding
+// decides whether a target is refused, and they turn the floats' totals back into decimals.
+import big { Nat }
+import system
+
+// A Fraction isn't kept in lowest terms, so == doesn't compare values.
+pub type Fraction { pub readonly numerator: Nat, pub readonly denominator: Nat }
+  claim @denominator.value() > 0
+
+pub fn Fraction.whole(number: u64) -> Fraction {
+  Fraction { numerator: Nat.from_u64(number), denominator: Nat.from_u64(1) }
+}
+
+// Reads digits with an optional decimal point, such as 12, 0.25 or .5.
+pub fn Fraction.parse(text: Str) -> Fraction? {
+  (whole, after_point) = text.cut('.')
+  decimals = after_point else ""
+  numerator = try Nat.parse_decimal("{whole}{decimals}", system.no_limit)
+  Fraction { numerator, denominator: power_of_ten(decimals.size) }
+}
+
+fn power_of_ten(exponent: Size) -> Nat { Nat.from_u64(10).pow(exponent) }
+
+pub fn Fraction.is_zero(self) -> Bool { @numerator.is_zero() }
+
+pub fn Fraction.exceeds(self, other: Fraction) -> Bool {
+  @numerator.mul(other.denominator).compare(other.numerator.mul(@denominator)) > 0
+}
+
+// Returns none if `other` is the larger.
+pub fn Fraction.checked_sub(self, other: Fraction) -> Fraction? {
+  numerator = try @numerator.mul(other.denominator).checked_sub(other.numerator.mul(@denominator))
+  Fraction { numerator, denominator: @denominator.mul(other.denominator) }
+}
+
+pub fn Fraction.mul(self, other: Fraction) -> Fraction {
+  Fraction {
+    numerator: @numerator.mul(other.numerator),
+    denominator: @denominator.mul(other.denominator),
+  }
+}
+
+pub fn Fraction.div(self, divisor: Fraction) -> Fraction {
+  require not divisor.is_zero()
+
+  Fraction {
+    numerator: @numerator.mul(divisor.denominator),
+    denominator: @denominator.mul(divisor.numerator),
+  }
+}
+
+pub fn Fraction.times_power_of_two(self, exponent: Int) -> Fraction {
+  if exponent >= 0 {
+    Fraction { ..self, numerator: @numerator.shl(exponent) }
+  } else {
+    Fraction { ..self, denominator: @denominator.shl(-exponent) }
+  }
+}
+
+// Returns the nearest whole number. A tie goes to the even one.
+pub fn Fraction.nearest_whole(self) -> Nat {
+  division = @numerator.div_rem(@denominator) else panic("a denominator isn't 0")
+  versus_half = division.remainder.shl(1).compare(@denominator)
+  rounds_up = versus_half > 0 or (versus_half == 0 and division.quotient.is_odd())
+  if rounds_up { division.quotient.add(Nat.from_u64(1)) } else { division.quotient }
+}
+
+// Returns the nearest number that has this many decimal places.
+pub fn Fraction.rounded(self, places: Size) -> Fraction {
+  scale = power_of_ten(places)
+  scaled = Fraction { ..self, numerator: @numerator.mul(scale) }
+  Fraction { numerator: scaled.nearest_whole(), denominator: scale }
+}
+
+// Writes this many decimal places, and drops the rest.
+pub fn Fraction.truncated_text(self, places: Size) -> Text {
+  require places > 0
+
+  scaled = @numerator.mul(power_of_ten(places))
+  division = scaled.div_rem(@denominator) else panic("a denominator isn't 0")
+  digits = division.quotient.decimal().pad_start(places + 1, '0')
+  point = digits.size - places
+  "{digits[..point]}.{digits[point..]}"
+}

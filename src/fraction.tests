@@ -1,0 +1,34 @@
+import ./helpers { is_same, number }
+
+test "decimals are read exactly" {
+  expect number("12").truncated_text(2) == "12.00"
+  expect number(".5").truncated_text(2) == "0.50"
+  expect number("007.").truncated_text(2) == "7.00"
+
+  long = "123456789012345678901234567890.000000000000000000000000000001"
+  expect number(long).truncated_text(30) == long
+}
+
+test "anything else isn't a number" {
+  expect Fraction.parse(each("", ".", "-1", "+1", "1.-2", "1.2.3", "1e3", "1,5", " 1", "nan"))
+    is none
+}
+
+test "arithmetic is exact" {
+  expect is_same(number("0.1").mul(number("3")), number("0.30"))
+  expect is_same(number("1").div(number("0.008")), number("125"))
+  expect is_same(number("3").times_power_of_two(-2), number("0.75"))
+  expect is_same(number("0.75").times_power_of_two(2), number("3"))
+  expect number("0.3").checked_sub(number("0.25")) is some(rest) and is_same(rest, number("0.05"))
+  expect number("0.25").checked_sub(number("0.3")) is none
+  expect number("1.00000000000000000000000001").exceeds(number("1"))
+}
+
+test "rounding takes the nearest, and text drops the rest" {
+  two_thirds = number("2").div(number("3"))
+  expect two_thirds.truncated_text(3) == "0.666"
+  expect two_thirds.rounded(3).truncated_text(4) == "0.6670"
+  expect number("0.125").rounded(2).truncated_text(2) == "0.12"
+  expect number("0.135").rounded(2).truncated_text(2) == "0.14"
+  expect number("9.999").rounded(2).truncated_text(2) == "10.00"
+}
