@@ -3,6 +3,7 @@
 //
 // Buzen's method only adds and multiplies weights, so there's no sign, infinity, NaN or subnormal.
 // An exponent that outgrows its word panics.
+import ./fraction { Fraction }
 
 const top_bit: u64 = 0x8000_0000_0000_0000
 
@@ -13,6 +14,28 @@ pub type Float { significand: u64, exponent: Int }
 
 pub const zero = Float { significand: 0, exponent: 0 }
 pub const one = Float { significand: top_bit, exponent: -63 }
+
+pub fn Float.nearest(number: Fraction) -> Float {
+  if number.is_zero() { return zero }
+
+  // This leaves a significand between 2^63 and 2^65, which may be one bit too long.
+  var exponent = number.numerator.bit_length() - number.denominator.bit_length() - 64
+  if not Fraction.whole(1).times_power_of_two(exponent + 64).exceeds(number) { exponent += 1 }
+
+  match number.times_power_of_two(-exponent).nearest_whole().to_u64() {
+    some(significand) => Float { significand, exponent }
+    none => Float { significand: top_bit, exponent: exponent + 1 }  // It rounded up to 2^64.
+  }
+}
+
+// Divides exactly. The result is small if the two are close, however enormous they both are.
+pub fn Float.ratio(self, divisor: Float) -> Fraction {
+  require not divisor.is_zero()
+
+  if @is_zero() { return Fraction.whole(0) }
+  significands = Fraction.whole(@significand).div(Fraction.whole(divisor.significand))
+  significands.times_power_of_two(@exponent - divisor.exponent)
+}
 
 pub fn Float.is_zero(self) -> Bool { @significand == 0 }
 

@@ -1,4 +1,5 @@
 import big { Nat }
+import ./helpers { is_same, number }
 
 const all_ones = u64.max_value()
 
@@ -83,4 +84,27 @@ test "exponents use the whole word" {
   largest = float(all_ones, Int.max_value())
   smallest = float(top_bit, Int.min_value())
   expect largest.add(smallest) == largest and smallest.add(largest) == largest
+}
+
+test "a decimal becomes the nearest Float" {
+  expect Float.nearest(number("0")) == zero and Float.nearest(number("1.0")) == one
+  expect Float.nearest(number("0.1")) == float(0xcccc_cccc_cccc_cccd, -67)
+  expect Float.nearest(number("9223372036854775808.5")) == float(top_bit, 0)
+  expect Float.nearest(number("9223372036854775808.50000000000000000000001"))
+    == float(top_bit + 1, 0)
+  expect Float.nearest(number("18446744073709551615.4")) == float(all_ones, 0)
+  expect Float.nearest(number("18446744073709551615.5")) == float(top_bit, 1)
+  expect Float.nearest(number("18446744073709551619")) == float(top_bit + 2, 1)
+}
+
+test "an exact product converts to the rounded one" (a_bits: u64, b_bits: u64, exponent: i8) {
+  (a, b) = (float(a_bits | top_bit, exponent), float(b_bits | top_bit, -64))
+  expect Float.nearest(a.ratio(one)) == a
+  expect Float.nearest(a.ratio(one).mul(b.ratio(one))) == a.mul(b)
+}
+
+test "a ratio of enormous numbers is exact" {
+  huge = float(top_bit, 1 << 60)
+  expect is_same(float(0xc000_0000_0000_0000, (1 << 60) - 2).ratio(huge), number("0.375"))
+  expect zero.ratio(huge).is_zero()
 }
