@@ -1,0 +1,64 @@
+// Buzen's method, for a fleet of robots that circulate among stations which serve one at a time.
+//
+// A station's *demand* is the seconds of service that it gives to an average order. A placement of
+// robots has a *weight*, which is the product of each robot's station's demand, and the warehouse
+// spends time in each placement in proportion to its weight. Throughput and waiting follow from
+// G(n), the total weight of all placements of n robots.
+import ./fraction { Fraction }
+import ./softfloat { Float }
+
+pub const seconds_per_hour = Fraction.whole(3600)
+
+// The upper limit is a list's. Memory runs out long before it.
+pub type Fleet = Int where 1 <= it < 1 << 48
+
+// G(n), for each n from 0 to the largest fleet.
+pub type Totals { by_fleet: List<Float> }
+
+pub fn Totals.new(demands: [Fraction], largest_fleet: Fleet) -> Totals {
+  require demands.any(demand => not demand.is_zero())
+
+  // With no stations yet, only an empty fleet can be placed.
+  var by_fleet = List.filled(largest_fleet + 1, softfloat.zero)
+  by_fleet[0] = softfloat.one
+  for demand in demands { add_station(edit by_fleet, Float.nearest(demand)) }
+  Totals { by_fleet }
+}
+
+// A placement either leaves the new station empty, or is a placement of one robot fewer, plus a
+// robot there. So each total needs only its old value and the new one before it.
+fn add_station(edit by_fleet: [Float], demand: Float) {
+  var one_fewer = softfloat.zero
+  for edit total in by_fleet {
+    total = total.add(demand.mul(one_fewer))
+    one_fewer = total
+  }
+}
+
+pub fn Totals.largest_fleet(self) -> Int { @by_fleet.size - 1 }
+
+pub fn Totals.orders_per_hour(self, fleet: Fleet) -> Fraction {
+  seconds_per_hour.div(@seconds_between_orders(fleet))
+}
+
+// Returns how long an average order spends in lines, which is how much longer it takes than it
+// would if its robot were alone.
+pub fn Totals.wait_seconds(self, fleet: Fleet) -> Fraction {
+  // With m stations, a second robot adds at least 1/m to the time, which dwarfs the rounding.
+  @order_seconds(fleet).checked_sub(@order_seconds(1)) else panic("a lone robot is the quickest")
+}
+
+// Returns how many robots are waiting on average, by Little's law.
+pub fn Totals.robots_in_line(self, fleet: Fleet) -> Fraction {
+  @wait_seconds(fleet).div(@seconds_between_orders(fleet))
+}
+
+// Each robot carries one order, so this is Little's law too.
+fn Totals.order_seconds(self, fleet: Fleet) -> Fraction {
+  @seconds_between_orders(fleet).mul(Fraction.whole(u64(fleet)))
+}
+
+// A fleet of n finishes an order every G(n) / G(n - 1) seconds.
+fn Totals.seconds_between_orders(self, fleet: Fleet) -> Fraction {
+  @by_fleet[fleet].ratio(@by_fleet[fleet - 1])
+}
