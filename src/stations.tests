@@ -1,0 +1,47 @@
+import ./helpers { is_same, number }
+
+const header = "station,service_seconds,visits_per_order\n"
+
+fn problem(input: [u8]) -> Text {
+  _ = parse(input) catch e { return "{e}" }
+  "accepted"
+}
+
+test "stations are read in order" {
+  stations = parse("{header}pick,12,2.5\nclosed,40,0\n")
+  expect stations.map(station => station.name) == ["pick", "closed"]
+  expect is_same(stations[0].demand(), number("30")) and stations[1].demand().is_zero()
+}
+
+test "a spreadsheet's export is read" {
+  input = "\u{feff}Visits_per_order,note, Station ,service_seconds\r\n .5 ,new,\"pack, east\",40\r\n,,,\r\n"
+  [station] = parse(input) else panic("there's one station")
+  expect station.name == "pack, east"
+  expect is_same(station.service_seconds, number("40"))
+  expect is_same(station.visits_per_order, number("0.5"))
+}
+
+test "a mistake is refused, with its line" {
+  expect problem([0xff]) == "the list of stations isn't UTF-8"
+  expect problem("") == "the header has no column named station"
+  expect problem("station,service_seconds\na,1")
+    == "the header has no column named visits_per_order"
+  expect problem("{header} ,1,1") == "line 2: the station has no name"
+  expect problem("{header}a,1,1\n\na,2,2") == "line 4: \"a\" is listed twice"
+  expect problem("{header}a,-1,1")
+    == "line 2: service_seconds has to be a number such as 12 or 0.25"
+  expect problem("{header}a,1,") == "line 2: visits_per_order has to be a number such as 12 or 0.25"
+  expect parse("{header}a,1,0,5") fails csv.ParseError { line: 2, kind: :wrong_cell_count }
+}
+
+test "a warehouse with no work is refused" {
+  expect problem("{header}{each("", "a,0,1\nb,1,0")}")
+    == "no station has both a service time and visits above 0"
+}
+
+test "damaged input never causes a panic" (position: u16, new_byte: u8?) {
+  var input = copy "{header}pick,12,2.5\r\n\"pack, east\",40,.5\n".bytes
+  index = Int(position) % input.size
+  if new_byte is some(byte) { input[index] = byte } else { input.truncate(index) }
+  _ = problem(input)
+}
