@@ -62,3 +62,7 @@ fn Totals.order_seconds(self, fleet: Fleet) -> Fraction {
 fn Totals.seconds_between_orders(self, fleet: Fleet) -> Fraction {
   @by_fleet[fleet].ratio(@by_fleet[fleet - 1])
 }
+
+// Rounds a figure to nine decimal places. The floats' rounding disturbs the digits after those, and
+// could make a throughput of exactly 96 come out as 95.999…
+pub fn without_noise(figure: Fraction) -> Fraction { figure.rounded(9) }

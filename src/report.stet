@@ -1,0 +1,34 @@
+// The words and figures that the planner reads.
+import ./buzen { Fleet, Totals }
+import ./fraction { Fraction }
+
+const printed_places = 3
+const headings: List<Text> = ["robots", "orders/hour", "wait/order (s)", "robots in line"]
+
+// Passes on the table a line at a time, so that it's never all in memory.
+pub fn each_table_line(totals: Totals, emit: fn(Str)) {
+  // Every column grows with the fleet, so the last row is the widest.
+  widest = row(totals, totals.largest_fleet())
+  widths = List.filled_by(headings.size, column => max(headings[column].size, widest[column].size))
+
+  emit(aligned(headings, widths))
+  for fleet in 1..=totals.largest_fleet() { emit(aligned(row(totals, fleet), widths)) }
+}
+
+fn row(totals: Totals, fleet: Fleet) -> List<Text> {
+  [
+    "{fleet}",
+    figure(totals.orders_per_hour(fleet)),
+    figure(totals.wait_seconds(fleet)),
+    figure(totals.robots_in_line(fleet)),
+  ]
+}
+
+// Rounds down, so that a fleet never seems to meet a target that it misses.
+fn figure(computed: Fraction) -> Text {
+  buzen.without_noise(computed).truncated_text(printed_places)
+}
+
+fn aligned(cells: [Text], widths: [Int]) -> Text {
+  List.filled_by(cells.size, column => cells[column].pad_start(widths[column])).join("  ")
+}
