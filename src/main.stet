@@ -3,20 +3,31 @@ import cli
 import io
 import system
 import ./buzen { Fleet, Totals }
+import ./fraction { Fraction }
 import ./report
+import ./sizing
 import ./stations
 
 const program_name = "fleet-sizer"
 
+const exit_fleet_too_small: u8 = 1
 const exit_bad_input: u8 = 2
 
 // Finds how many warehouse robots are worth buying.
 data Options {
   file: cli.FileOrDash,   // a CSV with the columns station, service_seconds and visits_per_order
+  target: Text,           // the orders an hour that the fleet has to finish
   max_fleet: Fleet = 50,  // the largest fleet to try
 }
 
-Options is cli.Cli { file as "STATIONS", max_fleet as "-n --max-fleet ROBOTS" }
+Options is cli.Cli {
+  file as "STATIONS", target as "-t --target ORDERS", max_fleet as "-n --max-fleet ROBOTS"
+}
+
+fn parse_target(text: Str) -> Fraction? {
+  target = try Fraction.parse(text)
+  if target.is_zero() { none } else { target }
+}
 
 fn complain(exit_code: u8, message: Str) -> u8 {
   io.report(exit_code, system.unquoted_line("{program_name}: {message}"))
@@ -24,11 +35,19 @@ fn complain(exit_code: u8, message: Str) -> u8 {
 
 fn main() -> u8 {
   options = cli.read<Options>(program_name) catch e { return cli.report(e) }
+  target = parse_target(options.target) else return cli.report(
+    cli.invalid(program_name, "--target has to be a number above 0, such as 90.5")
+  )
+
   warehouse = stations.parse(io.reader_or_stdin(options.file.path()).read_all()) catch e {
     return complain(exit_bad_input, "{e}")
   }
 
   totals = Totals(warehouse.map(station => station.demand()), options.max_fleet)
   report.each_table_line(totals, line => Console.print(line))
+  fleet = sizing.smallest_fleet(totals, target)
+    else return complain(exit_fleet_too_small, report.shortfall(totals))
+
+  Console.print("\n{report.recommendation(totals, fleet)}")
   0
 }

@@ -21,17 +21,29 @@ fn complaint(exit_code: u8, message: Str) -> CommandResult {
   CommandResult { exit_code, stderr: "fleet-sizer: {message}\n" }
 }
 
-test "every fleet has a row" with scenarios {
+test "every fleet has a row, and one is recommended" with scenarios {
   with_tool(() => {
-    expected = CommandResult { stdout: three_rows }
-    expect run_command("in --max-fleet 3") == expected
-    expect run_command("- -n 3", input: two_stations) == expected
+    expected = CommandResult {
+      stdout: "{three_rows}\nRecommended fleet: 2 robots, for 94.736 orders an hour.\n",
+    }
+
+    expect run_command("in --target 90 --max-fleet 3") == expected
+    expect run_command("- -t 90 -n 3", input: two_stations) == expected
+  })
+}
+
+test "no fleet is recommended if they all fall short" with scenarios {
+  with_tool(() => {
+    message = "no fleet up to 3 meets the target: the largest finishes 105.230 orders an hour. "
+      + "Try a larger --max-fleet"
+    expect run_command("in -t 110 -n 3")
+      == CommandResult { ..complaint(1, message), stdout: three_rows }
   })
 }
 
 test "a column widens to fit its figures" with scenarios {
   with_tool(() => {
-    lines = run_command("- -n 1", input: "{header}scan,0.0001,1").stdout
+    lines = run_command("- -t 90 -n 1", input: "{header}scan,0.0001,1").stdout
     expect lines.starts_with("""
       robots   orders/hour  wait/order (s)  robots in line
            1  36000000.000           0.000           0.000
@@ -41,9 +53,14 @@ test "a column widens to fit its figures" with scenarios {
 
 test "bad input exits with 2" with scenarios {
   with_tool(() => {
-    expect run_command("x") == complaint(2, "\"x\": no such file or folder")
-    expect run_command("-", input: "{header},1,1")
+    expect run_command("x -t 90") == complaint(2, "\"x\": no such file or folder")
+    expect run_command("- -t 90", input: "{header},1,1")
       == complaint(2, "line 2: the station has no name")
-    expect run_command("in -n 0").exit_code == 2
+    expect run_command("in -t 90 -n 0").exit_code == 2
+    for target in ["0", "-5", "many"] {
+      refused = run_command("in --target={target}")
+      expect refused.exit_code == 2
+        and refused.stderr.contains("--target has to be a number above 0")
+    }
   })
 }

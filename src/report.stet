@@ -24,6 +24,18 @@ fn row(totals: Totals, fleet: Fleet) -> List<Text> {
   ]
 }
 
+pub fn recommendation(totals: Totals, fleet: Fleet) -> Text {
+  "Recommended fleet: {fleet.with_noun("robot", "robots")}, for {rate(totals.orders_per_hour(fleet))}."
+}
+
+pub fn shortfall(totals: Totals) -> Text {
+  largest = totals.largest_fleet()
+  "no fleet up to {largest} meets the target: the largest finishes "
+    + "{rate(totals.orders_per_hour(largest))}. Try a larger --max-fleet"
+}
+
+fn rate(orders_per_hour: Fraction) -> Text { "{figure(orders_per_hour)} orders an hour" }
+
 // Rounds down, so that a fleet never seems to meet a target that it misses.
 fn figure(computed: Fraction) -> Text {
   buzen.without_noise(computed).truncated_text(printed_places)

@@ -19,10 +19,14 @@ expect_text() {
 }
 
 printf 'station,service_seconds,visits_per_order\npick,10,2\npack,30,1\n' > in
-expect_exit 0 "$PROGRAM" in
+expect_exit 0 "$PROGRAM" in --target 100
 expect_text out '     3      105.230          52.631           1.538'
+expect_text out 'Recommended fleet: 3 robots'
 
-expect_exit 2 "$PROGRAM" missing
+expect_exit 1 "$PROGRAM" in --target 100 --max-fleet 2
+expect_text err 'no fleet up to 2'
+
+expect_exit 2 "$PROGRAM" missing --target 100
 expect_text err 'no such file or folder'
 
 expect_exit 0 "$PROGRAM" --help

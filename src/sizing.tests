@@ -1,0 +1,34 @@
+import ./helpers { number }
+
+fn fleet_for(demands: [Str], target: Str) -> Fleet? {
+  smallest_fleet(Totals(demands.map(demand => number(demand)), 100), number(target))
+}
+
+test "the smallest fleet that meets the target is chosen" {
+  expect fleet_for(["20", "30"], "0.001") == 1
+  expect fleet_for(["20", "30"], "72") == 1
+  expect fleet_for(["20", "30"], "72.000000001") == 2
+  expect fleet_for(["20", "30"], "94.736") == 2
+  expect fleet_for(["20", "30"], "94.737") == 3
+}
+
+// With m equal stations, n robots reach n / (n + m - 1) of the capacity. No Float equals 28.8.
+test "a target that's met exactly doesn't cost another robot" {
+  for fleet in 1..=100 {
+    totals = Totals(List.filled(101 - fleet, number("28.8")), 100)
+    expected = if fleet == 100 { 1 } else { fleet }  // One robot keeps a lone station busy.
+    expect smallest_fleet(totals, number("1.25").mul(number("{fleet}"))) == expected
+  }
+}
+
+test "the largest fleet is tried, and none beyond it" {
+  expect fleet_for(["30", "30"], "118.81") == 100
+  expect fleet_for(["30", "30"], "118.82") is none
+}
+
+test "a target at the capacity is met once the gap rounds away" {
+  expect fleet_for(["28.8"], "125") == 1
+
+  // The gap is about 40 * (2/3)^n, which first falls under half a billionth at 62.
+  expect fleet_for(["20", "30"], "120") == 62
+}
