@@ -12,6 +12,7 @@ const program_name = "fleet-sizer"
 
 const exit_fleet_too_small: u8 = 1
 const exit_bad_input: u8 = 2
+const exit_beyond_capacity: u8 = 3
 
 // Finds how many warehouse robots are worth buying.
 data Options {
@@ -41,6 +42,10 @@ fn main() -> u8 {
 
   warehouse = stations.parse(io.reader_or_stdin(options.file.path()).read_all()) catch e {
     return complain(exit_bad_input, "{e}")
+  }
+
+  sizing.check_capacity(warehouse, target) catch refusal {
+    return complain(exit_beyond_capacity, report.beyond_capacity(refusal.busiest))
   }
 
   totals = Totals(warehouse.map(station => station.demand()), options.max_fleet)

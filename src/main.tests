@@ -41,6 +41,22 @@ test "no fleet is recommended if they all fall short" with scenarios {
   })
 }
 
+test "a target beyond capacity is refused, with the station's name and no table" with scenarios {
+  with_tool(() => {
+    message = "no fleet can meet the target: the busiest station, \"pack\", "
+      + "has a capacity of 120.000 orders an hour"
+    expect run_command("in -t 120.001") == complaint(3, message)
+  })
+}
+
+test "a station's name can't control the terminal" with scenarios {
+  with_tool(() => {
+    refused = run_command("- -t 999", input: "{header}Süd\u{1b}[2J,30,1")
+    expect refused.exit_code == 3 and refused.stderr.contains("Süd")
+    expect not refused.stderr.contains("\u{1b}")
+  })
+}
+
 test "a column widens to fit its figures" with scenarios {
   with_tool(() => {
     lines = run_command("- -t 90 -n 1", input: "{header}scan,0.0001,1").stdout

@@ -1,6 +1,8 @@
 // The words and figures that the planner reads.
 import ./buzen { Fleet, Totals }
 import ./fraction { Fraction }
+import ./sizing
+import ./stations { Station }
 
 const printed_places = 3
 const headings: List<Text> = ["robots", "orders/hour", "wait/order (s)", "robots in line"]
@@ -32,6 +34,11 @@ pub fn shortfall(totals: Totals) -> Text {
   largest = totals.largest_fleet()
   "no fleet up to {largest} meets the target: the largest finishes "
     + "{rate(totals.orders_per_hour(largest))}. Try a larger --max-fleet"
+}
+
+pub fn beyond_capacity(busiest: Station) -> Text {
+  "no fleet can meet the target: the busiest station, \"{busiest.name}\", "
+    + "has a capacity of {rate(sizing.capacity(busiest))}"
 }
 
 fn rate(orders_per_hour: Fraction) -> Text { "{figure(orders_per_hour)} orders an hour" }

@@ -32,3 +32,37 @@ test "a target at the capacity is met once the gap rounds away" {
   // The gap is about 40 * (2/3)^n, which first falls under half a billionth at 62.
   expect fleet_for(["20", "30"], "120") == 62
 }
+
+fn station(name: Str, service_seconds: Str, visits_per_order: Str) -> Station {
+  Station {
+    name,
+    service_seconds: number(service_seconds),
+    visits_per_order: number(visits_per_order),
+  }
+}
+
+fn blamed(warehouse: Stations, target: Str) -> Text? {
+  check_capacity(warehouse, number(target)) catch refusal { return refusal.busiest.name }
+  none
+}
+
+test "the busiest station is named, and not the slowest or the most visited" {
+  warehouse: Stations = [
+    station("closed", "900", "0"),
+    station("slowest", "300", "0.02"),
+    station("busiest", "50", "0.6"),
+    station("most visited", "8", "3"),
+  ]
+  expect blamed(warehouse, each("121", "1000000")) == "busiest"
+}
+
+test "the first of equally busy stations is named" {
+  expect blamed([station("a", "0.3", "1"), station("b", "0.1", "3")], "12001") == "a"
+  expect blamed([station("b", "0.1", "3"), station("a", "0.3", "1")], "12001") == "b"
+}
+
+test "the capacity itself is accepted, and the least bit more is refused" {
+  warehouse: Stations = [station("scan", "0.1", "3")]
+  expect blamed(warehouse, "12000") is none
+  expect blamed(warehouse, "12000.000000000000000000000000000001") == "scan"
+}

@@ -26,6 +26,9 @@ expect_text out 'Recommended fleet: 3 robots'
 expect_exit 1 "$PROGRAM" in --target 100 --max-fleet 2
 expect_text err 'no fleet up to 2'
 
+expect_exit 3 "$PROGRAM" in --target 121
+expect_text err '"pack"'
+
 expect_exit 2 "$PROGRAM" missing --target 100
 expect_text err 'no such file or folder'
 
