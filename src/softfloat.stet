@@ -3,7 +3,10 @@
 //
 // Buzen's method only adds and multiplies weights, so there's no sign, infinity, NaN or subnormal.
 // An exponent that outgrows its word panics.
+import big
 import ./fraction { Fraction }
+
+part proofs/rounding
 
 const top_bit: u64 = 0x8000_0000_0000_0000
 
@@ -15,6 +18,38 @@ pub type Float { significand: u64, exponent: Int }
 pub const zero = Float { significand: 0, exponent: 0 }
 pub const one = Float { significand: top_bit, exponent: -63 }
 
+// Whether `rounded` is the Float nearest to exact * 2^unit, with a tie going to the even
+// significand. The lemma `no_float_is_nearer` checks this definition against every other Float.
+pub spec fn is_nearest(rounded: Float, exact: Int, unit: Int) -> Bool {
+  if rounded.significand == 0 { return exact == 0 }
+  last_place = pow2(rounded.exponent - unit)
+  error = exact - rounded.in_units(unit)
+
+  // Just below a power of two, the Floats are twice as close together.
+  margin = if error >= 0 {
+    2 * error
+  } else if rounded.significand == top_bit {
+    -4 * error
+  } else {
+    -2 * error
+  }
+
+  rounded.exponent >= unit
+    and (margin < last_place or (margin == last_place and rounded.significand % 2 == 0))
+}
+
+// The exact value as a multiple of 2^unit, for a unit that's no more than the exponent.
+pub spec fn Float.in_units(self, unit: Int) -> Int { @significand * pow2(@exponent - unit) }
+
+pub spec fn is_nearest_sum(rounded: Float, a: Float, b: Float) -> Bool {
+  unit = min(a.exponent, b.exponent)
+  is_nearest(rounded, a.in_units(unit) + b.in_units(unit), unit)
+}
+
+pub spec fn is_nearest_product(rounded: Float, a: Float, b: Float) -> Bool {
+  is_nearest(rounded, a.significand * b.significand, a.exponent + b.exponent)
+}
+
 pub fn Float.nearest(number: Fraction) -> Float {
   if number.is_zero() { return zero }
 
@@ -22,10 +57,13 @@ pub fn Float.nearest(number: Fraction) -> Float {
   var exponent = number.numerator.bit_length() - number.denominator.bit_length() - 64
   if not Fraction.whole(1).times_power_of_two(exponent + 64).exceeds(number) { exponent += 1 }
 
-  match number.times_power_of_two(-exponent).nearest_whole().to_u64() {
-    some(significand) => Float { significand, exponent }
-    none => Float { significand: top_bit, exponent: exponent + 1 }  // It rounded up to 2^64.
+  rounded = number.times_power_of_two(-exponent).nearest_whole()
+  significand = rounded.to_u64() else {
+    return Float { significand: top_bit, exponent: exponent + 1 }  // It rounded up to 2^64.
   }
+
+  if significand < top_bit { panic("the exponent leaves a significand of 64 bits") }
+  Float { significand, exponent }
 }
 
 // Divides exactly. The result is small if the two are close, however enormous they both are.
@@ -40,27 +78,46 @@ pub fn Float.ratio(self, divisor: Float) -> Fraction {
 pub fn Float.is_zero(self) -> Bool { @significand == 0 }
 
 pub inline fn Float.add(self, other: Float) -> Float {
+  claim is_nearest_sum(result, self, other)
+
   if @is_zero() { return other }
   if other.is_zero() { return self }
   if @exponent >= other.exponent { add_ordered(self, other) } else { add_ordered(other, self) }
 }
 
 inline fn add_ordered(larger: Float, smaller: Float) -> Float {
+  proved require not larger.is_zero(), not smaller.is_zero(), larger.exponent >= smaller.exponent
+  claim is_nearest_sum(result, larger, smaller)
+
   // The distance between two Ints may not fit in an Int, but it always fits in a u64.
   distance = u64.wrap(larger.exponent -% smaller.exponent)
-  if distance > 64 { return larger }  // The smaller one is under half of the last place.
+  prove distance == larger.exponent - smaller.exponent
+  if distance > 64 {
+    proof distant_addend_is_lost(larger, smaller)
+    return larger  // The smaller one is under half of the last place.
+  }
 
   (aligned, low) = shift_right_wide(smaller.significand, Int(distance))
+  proof aligned_sum_rounds_alike(larger, smaller, aligned * (1 << 64) + low)
   high = larger.significand +% aligned
   if high >= aligned { return round(high, low, larger.exponent) }
 
   // The sum carried, so the distance is under 64 and the bit that's shifted out of `low` is 0.
+  prove low % 2 == 0
+  prove 2 * ((top_bit | (high >> 1)) * (1 << 64) + ((high <<% 63) | (low >> 1)))
+    == (high + (1 << 64)) * (1 << 64) + low
   round(top_bit | (high >> 1), (high <<% 63) | (low >> 1), larger.exponent + 1)
 }
 
 // Returns the shifted word, and a second word that starts with the bits that were shifted out.
 inline fn shift_right_wide(word: u64, distance: Int) -> (u64, u64) {
   require 0 <= distance <= 64
+  claim result.0 * (1 << 64) + result.1 == word * pow2(64 - distance) by {
+    pow2_is_shift(64 - distance)
+    cases distance
+  }
+
+  claim result.0 == 0 or result.1 % 2 == 0
 
   if distance == 0 { return (word, 0) }
   if distance == 64 { return (0, word) }
@@ -68,18 +125,26 @@ inline fn shift_right_wide(word: u64, distance: Int) -> (u64, u64) {
 }
 
 pub inline fn Float.mul(self, other: Float) -> Float {
+  claim is_nearest_product(result, self, other)
+
   if @is_zero() or other.is_zero() { return zero }
   high = @significand.mul_high(other.significand)
   low = @significand *% other.significand
   exponent = @exponent + other.exponent
+  proof big.word_product_splits(@significand, other.significand)
+  prove high * (1 << 64) + low == @significand * other.significand
+  prove high >= top_bit / 2
   if high >= top_bit { return round(high, low, exponent + 64) }
 
   // Both factors have their top bits set, so the product has at most one leading zero.
   round((high << 1) | (low >> 63), low <<% 1, exponent + 63)
 }
 
-// Rounds (high + low / 2^64) * 2^exponent, where the top bit of `high` is set.
+// Rounds (high + low / 2^64) * 2^exponent.
 inline fn round(high: u64, low: u64, exponent: Int) -> Float {
+  proved require high >= top_bit
+  claim result.exponent >= exponent and is_nearest(result, high * (1 << 64) + low, exponent - 64)
+
   // An odd last bit tips an exact half over, and changes no other comparison.
   rounds_up = (low | (high & 1)) > top_bit
   significand = high +% u64(rounds_up)
