@@ -23,7 +23,13 @@ fn power_of_ten(exponent: Size) -> Nat { Nat.from_u64(10).pow(exponent) }
 
 pub fn Fraction.is_zero(self) -> Bool { @numerator.is_zero() }
 
+pub spec fn Fraction.is_above(self, other: Fraction) -> Bool {
+  @numerator.value() * other.denominator.value() > other.numerator.value() * @denominator.value()
+}
+
 pub fn Fraction.exceeds(self, other: Fraction) -> Bool {
+  claim result == @is_above(other)
+
   @numerator.mul(other.denominator).compare(other.numerator.mul(@denominator)) > 0
 }
 
@@ -34,6 +40,9 @@ pub fn Fraction.checked_sub(self, other: Fraction) -> Fraction? {
 }
 
 pub fn Fraction.mul(self, other: Fraction) -> Fraction {
+  claim result.numerator.value() == @numerator.value() * other.numerator.value()
+  claim result.denominator.value() == @denominator.value() * other.denominator.value()
+
   Fraction {
     numerator: @numerator.mul(other.numerator),
     denominator: @denominator.mul(other.denominator),

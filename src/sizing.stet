@@ -3,11 +3,48 @@ import ./buzen { Fleet, Totals }
 import ./fraction { Fraction }
 import ./stations { Station, Stations }
 
+part proofs/capacity
+
 pub data BeyondCapacity { busiest: Station }
+
+// For claims, a station gives `seconds(station)` of service to every `orders(station)` orders.
+spec fn seconds(station: Station) -> Int {
+  claim result >= 0
+
+  station.service_seconds.numerator.value() * station.visits_per_order.numerator.value()
+}
+
+spec fn orders(station: Station) -> Int {
+  claim result > 0
+
+  station.service_seconds.denominator.value() * station.visits_per_order.denominator.value()
+}
+
+spec fn is_busier(a: Station, b: Station) -> Bool {
+  seconds(a) * orders(b) > seconds(b) * orders(a)
+}
+
+// Whether an hour's orders would give the station more than an hour's work.
+spec fn is_overloaded(station: Station, target: Fraction) -> Bool {
+  target.numerator.value() * seconds(station) > 3600 * orders(station) * target.denominator.value()
+}
 
 // Fails if no fleet could meet the target, because a station would have too much work.
 pub fn check_capacity(warehouse: Stations, target: Fraction) {
+  claim fails == any station in warehouse { is_overloaded(station, target) }
+  claim if fails BeyondCapacity(refusal) {
+    warehouse.has(refusal.busiest)
+      and is_overloaded(refusal.busiest, target)
+      and every station in warehouse { not is_busier(station, refusal.busiest) }
+  }
+
   busiest = busiest_station(warehouse)
+  prove every station in warehouse {
+    if is_overloaded(station, target) { is_overloaded(busiest, target) }
+  } by {
+    overload_reaches_the_busiest(station, busiest, target)
+  }
+
   if target.exceeds(capacity(busiest)) { fail BeyondCapacity { busiest } }
 }
 
@@ -16,8 +53,20 @@ pub fn capacity(station: Station) -> Fraction { buzen.seconds_per_hour.div(stati
 
 // Returns the first of the stations that have the most demand.
 fn busiest_station(warehouse: Stations) -> Station {
+  claim warehouse.has(result)
+  claim every station in warehouse { not is_busier(station, result) }
+
   var busiest = warehouse[0]
-  for station in warehouse {
+  for at, station in warehouse {
+    invariant warehouse.has(busiest)
+    invariant every earlier in warehouse[..at] { not is_busier(earlier, busiest) }
+
+    prove every earlier in warehouse[..at] {
+      if is_busier(station, busiest) { not is_busier(earlier, station) }
+    } by {
+      busier_is_transitive(earlier, station, busiest)
+    }
+
     if station.demand().exceeds(busiest.demand()) { busiest = station }
   }
 
