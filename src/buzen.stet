@@ -65,4 +65,9 @@ fn Totals.seconds_between_orders(self, fleet: Fleet) -> Fraction {
 
 // Rounds a figure to nine decimal places. The floats' rounding disturbs the digits after those, and
 // could make a throughput of exactly 96 come out as 95.999…
-pub fn without_noise(figure: Fraction) -> Fraction { figure.rounded(9) }
+pub fn without_noise(figure: Fraction) -> Fraction {
+  claim result.denominator.value() == 1_000_000_000
+  claim figure.rounds_to(1_000_000_000, result.numerator.value())
+
+  figure.rounded(9)
+}

@@ -66,8 +66,17 @@ pub fn Fraction.times_power_of_two(self, exponent: Int) -> Fraction {
   }
 }
 
-// Returns the nearest whole number. A tie goes to the even one.
+// Whether `whole` is the whole number nearest to the fraction times `scale`. A tie goes to the even
+// one.
+pub spec fn Fraction.rounds_to(self, scale: Int, whole: Int) -> Bool {
+  error = @numerator.value() * scale - whole * @denominator.value()
+  margin = 2 * max(error, -error)
+  margin < @denominator.value() or (margin == @denominator.value() and whole % 2 == 0)
+}
+
 pub fn Fraction.nearest_whole(self) -> Nat {
+  claim @rounds_to(1, result.value())
+
   division = @numerator.div_rem(@denominator) else panic("a denominator isn't 0")
   versus_half = division.remainder.shl(1).compare(@denominator)
   rounds_up = versus_half > 0 or (versus_half == 0 and division.quotient.is_odd())
@@ -76,6 +85,9 @@ pub fn Fraction.nearest_whole(self) -> Nat {
 
 // Returns the nearest number that has this many decimal places.
 pub fn Fraction.rounded(self, places: Size) -> Fraction {
+  claim result.denominator.value() == big.power(10, places)
+  claim @rounds_to(result.denominator.value(), result.numerator.value())
+
   scale = power_of_ten(places)
   scaled = Fraction { ..self, numerator: @numerator.mul(scale) }
   Fraction { numerator: scaled.nearest_whole(), denominator: scale }

@@ -1,9 +1,10 @@
 // Decides whether a target can be met, and by how many robots. Rates are in orders an hour.
+import big { Nat }
 import ./buzen { Fleet, Totals }
 import ./fraction { Fraction }
 import ./stations { Station, Stations }
 
-part proofs/capacity
+part proofs/capacity, proofs/target
 
 pub data BeyondCapacity { busiest: Station }
 
@@ -75,6 +76,16 @@ fn busiest_station(warehouse: Stations) -> Station {
 
 // Returns none if even the largest fleet falls short.
 pub fn smallest_fleet(totals: Totals, target: Fraction) -> Fleet? {
+  claim if result is some(chosen) {
+    chosen <= totals.largest_fleet() and meets_target(totals.orders_per_hour(chosen), target)
+  }
+
+  claim every fleet in 1..=totals.largest_fleet() {
+    if meets_target(totals.orders_per_hour(fleet), target) {
+      result is some(chosen) and chosen <= fleet
+    }
+  }
+
   // A binary search would rely on the computed throughput never falling, and rounding can break
   // that.
   for fleet in 1..=totals.largest_fleet() {
@@ -84,7 +95,19 @@ pub fn smallest_fleet(totals: Totals, target: Fraction) -> Fleet? {
   none
 }
 
-// Both sides are rounded alike, so a throughput that reaches the target still does afterward.
+spec fn is_short_by_over_a_billionth(throughput: Fraction, target: Fraction) -> Bool {
+  shortfall = target.numerator.value() * throughput.denominator.value()
+    - throughput.numerator.value() * target.denominator.value()
+  shortfall * 1_000_000_000 > target.denominator.value() * throughput.denominator.value()
+}
+
 fn meets_target(throughput: Fraction, target: Fraction) -> Bool {
-  not buzen.without_noise(target).exceeds(buzen.without_noise(throughput))
+  // Rounding never costs the planner a robot, or hides a shortfall that could be noticed.
+  claim if not target.is_above(throughput) { result }
+  claim if is_short_by_over_a_billionth(throughput, target) { not result }
+
+  wanted = buzen.without_noise(target)
+  reached = buzen.without_noise(throughput)
+  proof rounding_keeps_order(target, wanted.numerator, throughput, reached.numerator)
+  not wanted.exceeds(reached)
 }
