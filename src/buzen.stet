@@ -17,6 +17,7 @@ pub type Totals { by_fleet: List<Float> }
 
 pub fn Totals.new(demands: [Fraction], largest_fleet: Fleet) -> Totals {
   require demands.any(demand => not demand.is_zero())
+  claim result.largest_fleet() == largest_fleet
 
   // With no stations yet, only an empty fleet can be placed.
   var by_fleet = List.filled(largest_fleet + 1, softfloat.zero)
@@ -28,6 +29,8 @@ pub fn Totals.new(demands: [Fraction], largest_fleet: Fleet) -> Totals {
 // A placement either leaves the new station empty, or is a placement of one robot fewer, plus a
 // robot there. So each total needs only its old value and the new one before it.
 fn add_station(edit by_fleet: [Float], demand: Float) {
+  claim never allocates
+
   var one_fewer = softfloat.zero
   for edit total in by_fleet {
     total = total.add(demand.mul(one_fewer))
