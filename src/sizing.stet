@@ -42,8 +42,6 @@ pub fn check_capacity(warehouse: Stations, target: Fraction) {
   busiest = busiest_station(warehouse)
   prove every station in warehouse {
     if is_overloaded(station, target) { is_overloaded(busiest, target) }
-  } by {
-    overload_reaches_the_busiest(station, busiest, target)
   }
 
   if target.exceeds(capacity(busiest)) { fail BeyondCapacity { busiest } }
@@ -59,7 +57,6 @@ fn busiest_station(warehouse: Stations) -> Station {
 
   var busiest = warehouse[0]
   for at, station in warehouse {
-    invariant warehouse.has(busiest)
     invariant every earlier in warehouse[..at] { not is_busier(earlier, busiest) }
 
     prove every earlier in warehouse[..at] {

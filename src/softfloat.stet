@@ -114,7 +114,6 @@ inline fn shift_right_wide(word: u64, distance: Int) -> (u64, u64) {
   require 0 <= distance <= 64
   claim result.0 * (1 << 64) + result.1 == word * pow2(64 - distance) by {
     pow2_is_shift(64 - distance)
-    cases distance
   }
 
   claim result.0 == 0 or result.1 % 2 == 0

@@ -30,10 +30,8 @@ proof fn neighbors_are_apart(float: Float, other: Float, unit: Int) {
 
   other_place = pow2(other.exponent - unit)
   if other.exponent > float.exponent {
-    pow2_grows(float.exponent - unit + 1, other.exponent - unit)
     prove other_place >= 2 * last_place
   } else if other.exponent < float.exponent {
-    pow2_grows(other.exponent - unit + 1, float.exponent - unit)
     prove last_place >= 2 * other_place
   }
 }
