@@ -13,6 +13,7 @@ const program_name = "fleet-sizer"
 const exit_fleet_too_small: u8 = 1
 const exit_bad_input: u8 = 2
 const exit_beyond_capacity: u8 = 3
+const exit_output_lost: u8 = 101  // The runtime uses the same code for a print that's lost.
 
 // Finds how many warehouse robots are worth buying.
 data Options {
@@ -49,7 +50,10 @@ fn main() -> u8 {
   }
 
   totals = Totals(warehouse.map(station => station.demand()), options.max_fleet)
-  report.each_table_line(totals, line => Console.print(line))
+  io.with_stdout(add => report.each_table_line(totals, line => add("{line}\n"))) catch e {
+    return complain(exit_output_lost, "the table is incomplete: {e}")
+  }
+
   fleet = sizing.smallest_fleet(totals, target)
     else return complain(exit_fleet_too_small, report.shortfall(totals))
 

@@ -8,7 +8,7 @@ const printed_places = 3
 const headings: List<Text> = ["robots", "orders/hour", "wait/order (s)", "robots in line"]
 
 // Passes on the table a line at a time, so that it's never all in memory.
-pub fn each_table_line(totals: Totals, emit: fn(Str)) {
+pub fn each_table_line<E>(totals: Totals, emit: fn(Str) fails E) {
   // Every column grows with the fleet, so the last row is the widest.
   widest = row(totals, totals.largest_fleet())
   widths = List.filled_by(headings.size, column => max(headings[column].size, widest[column].size))

@@ -26,6 +26,12 @@ expect_text out 'Recommended fleet: 3 robots'
 expect_exit 1 "$PROGRAM" in --target 100 --max-fleet 2
 expect_text err 'no fleet up to 2'
 
+# A table that's lost has to be reported, even if no fleet in it meets the target.
+if [ -w /dev/full ]; then
+  expect_exit 101 sh -c '"$PROGRAM" in --target 100 --max-fleet 2 > /dev/full'
+  expect_text err 'the table is incomplete'
+fi
+
 expect_exit 3 "$PROGRAM" in --target 121
 expect_text err '"pack"'
 
