@@ -18,3 +18,15 @@
 4. The throughput and waiting that I read are those of all possible placements of my robots,
    however enormous or tiny their total weight.
 5. Memory grows with the largest fleet, and not with the fleet times the stations.
+
+## Other rules
+- The target is rounded to nine decimal places as the throughput is, so that the floats' rounding
+  doesn't cost a robot when a target is met exactly. It's compared with the capacity unrounded.
+- A float holds about 19 digits, so any digits that a figure has beyond those mean nothing.
+- Of equally busy stations, the first in the list is named.
+- A number is digits with an optional decimal point, of any length, with no sign or exponent. The
+  target has to be above 0.
+- A service time or a number of visits may be 0, but some station needs both above 0.
+- A station's name can't be blank or repeated.
+- The CSV's columns may be in any order and any case. Other columns, blank rows and spaces around an
+  unquoted cell are ignored.
