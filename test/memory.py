@@ -1,0 +1,39 @@
+#!/usr/bin/env python3
+"""Checks that the built program's memory grows with the largest fleet plus the stations.
+
+Each run is compared with a tiny one. The system reports no child as smaller than the Python that
+started it, which is about 14 MB, so the runs are large enough for a mistake to show above that.
+"""
+import os
+import sys
+
+BYTES_PER_FLEET_SIZE = 16
+BYTES_PER_STATION = 512
+SLACK = 4 << 20  # Memory may be handed out in pages of 2 MB.
+
+
+def peak_bytes(stations, largest_fleet):
+    with open("stations.csv", "w") as listing:
+        listing.write("station,service_seconds,visits_per_order\n")
+        listing.writelines(f"s{index},14.4,2\n" for index in range(stations))
+
+    program = os.environ["PROGRAM"]
+    command = [program, "stations.csv", "--target=0.001", f"--max-fleet={largest_fleet}"]
+    discard_output = (os.POSIX_SPAWN_OPEN, 1, os.devnull, os.O_WRONLY, 0)
+    child = os.posix_spawn(program, command, os.environ, file_actions=[discard_output])
+    _, status, usage = os.wait4(child, 0)
+    assert status == 0, f"{command} ended with status {status}"
+    return usage.ru_maxrss * (1 if sys.platform == "darwin" else 1024)
+
+
+def check(stations, largest_fleet):
+    growth = peak_bytes(stations, largest_fleet) - peak_bytes(1, 1)
+    limit = BYTES_PER_FLEET_SIZE * largest_fleet + BYTES_PER_STATION * stations + SLACK
+    assert growth <= limit, (
+        f"{stations:,} stations and {largest_fleet:,} robots took {growth:,} bytes, over {limit:,}"
+    )
+
+
+check(stations=1000, largest_fleet=20_000)  # Totals for each station would take 320 MB.
+check(stations=2, largest_fleet=2_000_000)  # One more copy of the totals would take 32 MB.
+check(stations=100_000, largest_fleet=1)
