@@ -35,16 +35,14 @@ const columns: List<Text> = ["station", "service_seconds", "visits_per_order"]
 
 pub fn parse(input: [u8]) -> Stations {
   text = input.utf8() else fail Problem.not_utf8
-  var reader = csv.named_reader(text, ',')
-  reader.rename_columns(name => name.trim().lower_ascii())
-  for column in columns {
-    if not reader.names.has(column) { fail Problem.missing_column(column) }
-  }
+
+  // A `named_reader` would refuse a blank row that's too short, or take one for the header.
+  var reader = csv.reader(text, ',')
+  header = read_header(edit reader)
 
   var stations = List<Station>(), names = Set<Text>()
-  while reader.next() {
-    if reader.row.all(cell => cell.is_blank()) { continue }
-    station = read_station(reader)
+  while next_filled_row(edit reader) {
+    station = read_station(reader, header)
     if names.has(station.name) { fail Problem.repeated_name(reader.line, station.name) }
     names.add(station.name)
     stations.push(station)
@@ -53,21 +51,50 @@ pub fn parse(input: [u8]) -> Stations {
   Stations.of(stations) else fail Problem.no_work
 }
 
-fn read_station(reader: csv.Reader) -> Station {
-  name = read_cell(reader, "station")
+// Returns false if only blank rows are left.
+fn next_filled_row(edit reader: csv.Reader) -> Bool {
+  while reader.next() {
+    if reader.row.any(cell => not cell.is_blank()) { return true }
+  }
+
+  false
+}
+
+fn read_header(edit reader: csv.Reader) -> List<Text> {
+  if not next_filled_row(edit reader) { fail Problem.missing_column(columns[0]) }
+  header = reader.row.map(name => name.trim().lower_ascii())
+  named = header.filter(name => not name.is_empty())
+  if Set.of(named).size < named.size {
+    fail csv.ParseError { line: reader.line, kind: :duplicate_column }
+  }
+
+  for column in columns {
+    if not header.has(column) { fail Problem.missing_column(column) }
+  }
+
+  header
+}
+
+fn read_station(reader: csv.Reader, header: [Text]) -> Station {
+  if reader.row.size != header.size {
+    fail csv.ParseError { line: reader.line, kind: :wrong_cell_count }
+  }
+
+  name = read_cell(reader, header, "station")
   if name.is_empty() { fail Problem.blank_name(reader.line) }
   Station {
     name,
-    service_seconds: read_number(reader, "service_seconds"),
-    visits_per_order: read_number(reader, "visits_per_order"),
+    service_seconds: read_number(reader, header, "service_seconds"),
+    visits_per_order: read_number(reader, header, "visits_per_order"),
   }
 }
 
-fn read_number(reader: csv.Reader, column: Str) -> Fraction {
-  Fraction.parse(read_cell(reader, column)) else fail Problem.bad_number(reader.line, column)
+fn read_number(reader: csv.Reader, header: [Text], column: Str) -> Fraction {
+  cell = read_cell(reader, header, column)
+  Fraction.parse(cell) else fail Problem.bad_number(reader.line, column)
 }
 
-fn read_cell(reader: csv.Reader, column: Str) -> Text {
-  cell = reader.get(column) else panic("the header has every column")
-  cell.trim()
+fn read_cell(reader: csv.Reader, header: [Text], column: Str) -> Text {
+  at = header.find(column) else panic("the header has every column")
+  reader.row[at].trim()
 }

@@ -21,6 +21,22 @@ test "a spreadsheet's export is read" {
   expect is_same(station.visits_per_order, number("0.5"))
 }
 
+test "a blank row is ignored, wherever it is and however many cells it has" {
+  blank = each("", "   ", "\t", ",", ",,", " , , , ")
+  stations = parse("{blank}\n{header}{blank}\npick,12,2.5\n{blank}\npack,40,1\n{blank}")
+  expect stations.map(station => station.name) == ["pick", "pack"]
+  expect problem("{blank}\n{header}{blank}\n,1,1") == "line 4: the station has no name"
+}
+
+test "a column can't be repeated, unless it has no name" {
+  expect parse("station,service_seconds,visits_per_order, Station\na,1,1,b") fails csv.ParseError {
+    line: 1,
+    kind: :duplicate_column,
+  }
+
+  expect problem("station,service_seconds,visits_per_order,,\na,1,1,,") == "accepted"
+}
+
 test "a mistake is refused, with its line" {
   expect problem([0xff]) == "the list of stations isn't UTF-8"
   expect problem("") == "the header has no column named station"
@@ -31,6 +47,7 @@ test "a mistake is refused, with its line" {
   expect problem("{header}a,-1,1")
     == "line 2: service_seconds has to be a number such as 12 or 0.25"
   expect problem("{header}a,1,") == "line 2: visits_per_order has to be a number such as 12 or 0.25"
+  expect parse("{header}a,1") fails csv.ParseError { line: 2, kind: :wrong_cell_count }
   expect parse("{header}a,1,0,5") fails csv.ParseError { line: 2, kind: :wrong_cell_count }
 }
 
