@@ -2,12 +2,19 @@
 // decides whether a target is refused, and they turn the floats' totals back into decimals.
 import big { Nat }
 import system
+import ./rational { Rational }
 
 // A Fraction isn't kept in lowest terms, so == doesn't compare values.
 pub type Fraction { pub readonly numerator: Nat, pub readonly denominator: Nat }
   claim @denominator.value() > 0
 
+pub spec fn Fraction.value(self) -> Rational {
+  Rational { numerator: @numerator.value(), denominator: @denominator.value() }
+}
+
 pub fn Fraction.whole(number: u64) -> Fraction {
+  claim result.value() == Rational.whole(number)
+
   Fraction { numerator: Nat.from_u64(number), denominator: Nat.from_u64(1) }
 }
 
@@ -51,6 +58,7 @@ pub fn Fraction.mul(self, other: Fraction) -> Fraction {
 
 pub fn Fraction.div(self, divisor: Fraction) -> Fraction {
   require not divisor.is_zero()
+  claim result.value() == @value().over(divisor.value())
 
   Fraction {
     numerator: @numerator.mul(divisor.denominator),
@@ -59,12 +67,17 @@ pub fn Fraction.div(self, divisor: Fraction) -> Fraction {
 }
 
 pub fn Fraction.times_power_of_two(self, exponent: Int) -> Fraction {
+  claim result.value() == @value().times(Rational.power_of_two(exponent))
+
+  proof powers_of_two_agree(max(exponent, -exponent))
   if exponent >= 0 {
     Fraction { ..self, numerator: @numerator.shl(exponent) }
   } else {
     Fraction { ..self, denominator: @denominator.shl(-exponent) }
   }
 }
+
+pub proof fn powers_of_two_agree(exponent: Int) { claim big.power(2, exponent) == pow2(exponent) }
 
 // Whether `whole` is the whole number nearest to the fraction times `scale`. A tie goes to the even
 // one.

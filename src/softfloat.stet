@@ -5,8 +5,9 @@
 // An exponent that outgrows its word panics.
 import big
 import ./fraction { Fraction }
+import ./rational { Rational }
 
-part proofs/rounding
+part proofs/conversion, proofs/rounding
 
 const top_bit: u64 = 0x8000_0000_0000_0000
 
@@ -23,19 +24,9 @@ pub const one = Float { significand: top_bit, exponent: -63 }
 pub spec fn is_nearest(rounded: Float, exact: Int, unit: Int) -> Bool {
   if rounded.significand == 0 { return exact == 0 }
   last_place = pow2(rounded.exponent - unit)
-  error = exact - rounded.in_units(unit)
-
-  // Just below a power of two, the Floats are twice as close together.
-  margin = if error >= 0 {
-    2 * error
-  } else if rounded.significand == top_bit {
-    -4 * error
-  } else {
-    -2 * error
-  }
-
+  needed = margin(exact - rounded.in_units(unit), rounded.significand)
   rounded.exponent >= unit
-    and (margin < last_place or (margin == last_place and rounded.significand % 2 == 0))
+    and (needed < last_place or (needed == last_place and rounded.significand % 2 == 0))
 }
 
 // The exact value as a multiple of 2^unit, for a unit that's no more than the exponent.
@@ -50,14 +41,44 @@ pub spec fn is_nearest_product(rounded: Float, a: Float, b: Float) -> Bool {
   is_nearest(rounded, a.significand * b.significand, a.exponent + b.exponent)
 }
 
+// This is `is_nearest` for any rational number. The lemma `no_float_is_nearer_to` checks it.
+pub spec fn is_nearest_to(rounded: Float, exact: Rational) -> Bool {
+  if rounded.significand == 0 { return exact.numerator == 0 }
+  rounds_to_significand(exact.times(Rational.power_of_two(-rounded.exponent)), rounded.significand)
+}
+
+spec fn rounds_to_significand(exact: Rational, significand: Int) -> Bool {
+  needed = margin(exact.numerator - significand * exact.denominator, significand)
+  needed < exact.denominator or (needed == exact.denominator and significand % 2 == 0)
+}
+
+// How large the last place has to be, for this error to be at most half of the way to the next
+// Float. Just below a power of two, the Floats are twice as close together.
+spec fn margin(error: Int, significand: Int) -> Int {
+  if error >= 0 { 2 * error } else if significand == top_bit { -4 * error } else { -2 * error }
+}
+
 pub fn Float.nearest(number: Fraction) -> Float {
+  claim is_nearest_to(result, number.value())
+  claim never panics except ["deep recursion"]  // A long Nat is multiplied and divided by halves.
+
   if number.is_zero() { return zero }
 
   // This leaves a significand between 2^63 and 2^65, which may be one bit too long.
   var exponent = number.numerator.bit_length() - number.denominator.bit_length() - 64
   if not Fraction.whole(1).times_power_of_two(exponent + 64).exceeds(number) { exponent += 1 }
 
-  rounded = number.times_power_of_two(-exponent).nearest_whole()
+  scaled = number.times_power_of_two(-exponent)
+  rounded = scaled.nearest_whole()
+  proof {
+    bit_lengths_bound_the_number(
+      number.value(),
+      number.numerator.bit_length(),
+      number.denominator.bit_length(),
+    )
+    whole_is_a_significand(number.value(), exponent, scaled, rounded.value())
+  }
+
   significand = rounded.to_u64() else {
     return Float { significand: top_bit, exponent: exponent + 1 }  // It rounded up to 2^64.
   }

@@ -1,0 +1,36 @@
+// Rational numbers that aren't negative, for claims. They're what a Fraction or a Float stands for.
+// Unlike a Fraction's, their arithmetic has no limits and never runs.
+
+// A Rational isn't in lowest terms, so `is_same_as` compares values, and == says more than that.
+pub spec data Rational { numerator: Int, denominator: Int } where numerator >= 0 and denominator > 0
+
+pub spec fn Rational.whole(number: Int) -> Rational {
+  require number >= 0
+
+  Rational { numerator: number, denominator: 1 }
+}
+
+// `pow2` of a negative number is 1, so the exponent may have either sign.
+pub spec fn Rational.power_of_two(exponent: Int) -> Rational {
+  Rational { numerator: pow2(exponent), denominator: pow2(-exponent) }
+}
+
+pub spec fn Rational.is_same_as(self, other: Rational) -> Bool {
+  @numerator * other.denominator == other.numerator * @denominator
+}
+
+pub spec fn Rational.times(self, other: Rational) -> Rational {
+  Rational {
+    numerator: @numerator * other.numerator,
+    denominator: @denominator * other.denominator,
+  }
+}
+
+pub spec fn Rational.over(self, divisor: Rational) -> Rational {
+  require divisor.numerator > 0
+
+  Rational {
+    numerator: @numerator * divisor.denominator,
+    denominator: @denominator * divisor.numerator,
+  }
+}
