@@ -7,7 +7,7 @@ import big
 import ./fraction { Fraction }
 import ./rational { Rational }
 
-part proofs/conversion, proofs/rounding
+part proofs/conversion, proofs/precision, proofs/rounding
 
 const top_bit: u64 = 0x8000_0000_0000_0000
 
@@ -18,6 +18,15 @@ pub type Float { significand: u64, exponent: Int }
 
 pub const zero = Float { significand: 0, exponent: 0 }
 pub const one = Float { significand: top_bit, exponent: -63 }
+
+pub spec fn Float.value(self) -> Rational { units(@significand, @exponent) }
+
+// The number count * 2^unit.
+spec fn units(count: Int, unit: Int) -> Rational {
+  require count >= 0
+
+  Rational.whole(count).times(Rational.power_of_two(unit))
+}
 
 // Whether `rounded` is the Float nearest to exact * 2^unit, with a tie going to the even
 // significand. The lemma `no_float_is_nearer` checks this definition against every other Float.
@@ -90,6 +99,9 @@ pub fn Float.nearest(number: Fraction) -> Float {
 // Divides exactly. The result is small if the two are close, however enormous they both are.
 pub fn Float.ratio(self, divisor: Float) -> Fraction {
   require not divisor.is_zero()
+  claim result.value().is_same_as(@value().over(divisor.value())) by {
+    exponents_subtract(self, divisor)
+  }
 
   if @is_zero() { return Fraction.whole(0) }
   significands = Fraction.whole(@significand).div(Fraction.whole(divisor.significand))

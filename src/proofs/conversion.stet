@@ -81,6 +81,21 @@ proof fn exponents_add(a: Int, b: Int) {
   pow2_of_sum(down, max(a, 0) + max(b, 0))
 }
 
+proof fn exponents_subtract(a: Float, b: Float) {
+  require b.significand != 0
+
+  spec significands = Rational.whole(a.significand).over(Rational.whole(b.significand))
+  spec gap = a.exponent - b.exponent
+  claim significands.times(Rational.power_of_two(gap)).is_same_as(a.value().over(b.value()))
+
+  exponents_add(a.exponent, -b.exponent)
+  multiply_both_sides(
+    pow2(gap) * pow2(-a.exponent) * pow2(b.exponent),
+    pow2(a.exponent) * pow2(-b.exponent) * pow2(-gap),
+    a.significand * b.significand,
+  )
+}
+
 spec fn is_below_power(number: Rational, exponent: Int) -> Bool {
   number.numerator * pow2(-exponent) < pow2(exponent) * number.denominator
 }

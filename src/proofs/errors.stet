@@ -1,0 +1,119 @@
+// Lemmas on how rounding errors spread through arithmetic. No number is negative, so nothing
+// cancels: a sum is as accurate as its terms, and the errors of a product's factors add up.
+part of rational
+
+pub proof fn errors_add_up(a: Rational, j: Int, b: Rational, k: Int, c: Rational) {
+  require a.is_within(j, b), b.is_within(k, c)
+  claim a.is_within(j + k, c)
+
+  scaling_keeps_error(j, a.numerator * b.denominator, b.numerator * a.denominator, c.denominator)
+  scaling_keeps_error(k, b.numerator * c.denominator, c.numerator * b.denominator, a.denominator)
+  whole_errors_add_up(
+    a.numerator * b.denominator * c.denominator,
+    j,
+    b.numerator * a.denominator * c.denominator,
+    k,
+    c.numerator * b.denominator * a.denominator,
+  )
+  scaling_keeps_error(
+    j + k,
+    a.numerator * c.denominator,
+    c.numerator * a.denominator,
+    b.denominator,
+  )
+}
+
+pub proof fn error_may_grow(a: Rational, j: Int, b: Rational, k: Int) {
+  require a.is_within(j, b), j <= k
+  claim a.is_within(k, b)
+}
+
+pub proof fn error_of_sum(a: Rational, b: Rational, k: Int, exact_a: Rational, exact_b: Rational) {
+  require a.is_within(k, exact_a), b.is_within(k, exact_b)
+  claim a.plus(b).is_within(k, exact_a.plus(exact_b))
+
+  scaling_keeps_error(
+    k,
+    a.numerator * exact_a.denominator,
+    exact_a.numerator * a.denominator,
+    b.denominator * exact_b.denominator,
+  )
+  scaling_keeps_error(
+    k,
+    b.numerator * exact_b.denominator,
+    exact_b.numerator * b.denominator,
+    a.denominator * exact_a.denominator,
+  )
+}
+
+pub proof fn error_of_product(
+  a: Rational,
+  j: Int,
+  exact_a: Rational,
+  b: Rational,
+  k: Int,
+  exact_b: Rational,
+) {
+  require a.is_within(j, exact_a), b.is_within(k, exact_b)
+  claim a.times(b).is_within(j + k, exact_a.times(exact_b))
+
+  scaling_keeps_error(
+    j,
+    a.numerator * exact_a.denominator,
+    exact_a.numerator * a.denominator,
+    b.numerator * b.denominator,
+  )
+  scaling_keeps_error(
+    k,
+    b.numerator * exact_b.denominator,
+    exact_b.numerator * b.denominator,
+    exact_a.numerator * exact_a.denominator,
+  )
+  errors_add_up(a.times(b), j, exact_a.times(b), k, exact_a.times(exact_b))
+}
+
+pub proof fn error_of_quotient(
+  a: Rational,
+  j: Int,
+  exact_a: Rational,
+  b: Rational,
+  k: Int,
+  exact_b: Rational,
+) {
+  require a.is_within(j, exact_a), b.is_within(k, exact_b), b.numerator > 0, exact_b.numerator > 0
+  claim a.over(b).is_within(j + k, exact_a.over(exact_b))
+
+  one = Rational.whole(1)
+  error_of_product(a, j, exact_a, one.over(b), k, one.over(exact_b))
+}
+
+proof fn scaling_keeps_error(k: Int, a: Int, b: Int, factor: Int) {
+  require factor >= 0
+  claim if are_within(k, a, b) { are_within(k, a * factor, b * factor) }
+  claim if factor > 0 and are_within(k, a * factor, b * factor) { are_within(k, a, b) }
+
+  scaling_keeps_order((a - b) * (1 << 64), k * a, factor)
+  scaling_keeps_order((b - a) * (1 << 64), k * b, factor)
+}
+
+proof fn whole_errors_add_up(a: Int, j: Int, b: Int, k: Int, c: Int) {
+  require a >= 0, b >= 0, c >= 0, are_within(j, a, b), are_within(k, b, c)
+  claim are_within(j + k, a, c)
+
+  losses_add_up(a, j, b, k, c)
+  losses_add_up(c, k, b, j, a)
+}
+
+proof fn losses_add_up(a: Int, j: Int, b: Int, k: Int, c: Int) {
+  require a >= 0, b >= 0, c >= 0, j >= 0, k >= 0
+  require (a - b) * (1 << 64) <= j * a, (b - c) * (1 << 64) <= k * b
+  claim (a - c) * (1 << 64) <= (j + k) * a
+
+  if b <= a {
+    mul_monotonic(b, a, k)
+  } else if k <= 1 << 64 {
+    mul_monotonic(a, b, (1 << 64) - k)
+  } else {
+    mul_monotonic(1 << 64, k, a)
+  }
+}
