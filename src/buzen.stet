@@ -5,7 +5,11 @@
 // spends time in each placement in proportion to its weight. Throughput and waiting follow from
 // G(n), the total weight of all placements of n robots.
 import ./fraction { Fraction }
+import ./model { Model }
+import ./rational { Rational }
 import ./softfloat { Float }
+
+part proofs/totals
 
 pub const seconds_per_hour = Fraction.whole(3600)
 
@@ -13,26 +17,79 @@ pub const seconds_per_hour = Fraction.whole(3600)
 pub type Fleet = Int where 1 <= it < 1 << 48
 
 // G(n), for each n from 0 to the largest fleet.
-pub type Totals { by_fleet: List<Float> }
+pub type Totals { by_fleet: List<Float>, pub readonly exact: ProofOnly<Model> }
+  claim are_totals_of(@by_fleet, @exact)
+
+spec fn are_totals_of(by_fleet: [Float], exact: Model) -> Bool {
+  every fleet in 0..by_fleet.size { is_total_of(by_fleet[fleet], exact, fleet) }
+}
+
+spec fn is_total_of(total: Float, exact: Model, fleet: Int) -> Bool {
+  total.value().is_within(roundings(exact, fleet), exact.total(fleet))
+}
+
+// The most times that a weight is rounded on its way into a total. Each station takes a sum, and
+// each robot takes a demand, a product and a sum.
+pub spec fn roundings(exact: Model, fleet: Int) -> Int { exact.demands.size + 3 * fleet }
 
 pub fn Totals.new(demands: [Fraction], largest_fleet: Fleet) -> Totals {
   require demands.any(demand => not demand.is_zero())
   claim result.largest_fleet() == largest_fleet
+  claim result.exact == Model.of(demands)
 
   // With no stations yet, only an empty fleet can be placed.
   var by_fleet = List.filled(largest_fleet + 1, softfloat.zero)
   by_fleet[0] = softfloat.one
-  for demand in demands { add_station(edit by_fleet, Float.nearest(demand)) }
-  Totals { by_fleet }
+  spec exact = Model.of(demands)
+  proof start_is_exact(by_fleet, exact.first(0))
+
+  for station, demand in demands {
+    invariant are_totals_of(by_fleet, exact.first(station))
+
+    spec before = by_fleet
+    rounded = Float.nearest(demand)
+    add_station(edit by_fleet, rounded)
+    proof {
+      softfloat.conversion_is_within_a_rounding(rounded, demand.value())
+      rational.errors_add_up(rounded.value(), 1, demand.value(), 0, exact.demand(station))
+      station_keeps_accuracy(before, by_fleet, rounded, exact, station)
+    }
+  }
+
+  prove exact.first(demands.size) == exact
+  Totals { by_fleet, exact: proof_only(exact) }
+}
+
+// Whether `after` is before + demand * one_fewer, with both operations rounded to nearest.
+spec fn is_step(after: Float, before: Float, demand: Float, one_fewer: Float) -> Bool {
+  opaque
+
+  any product: Float {
+    softfloat.is_nearest_product(product, demand, one_fewer)
+      and softfloat.is_nearest_sum(after, before, product)
+  }
+}
+
+spec fn total_before(by_fleet: [Float], fleet: Int) -> Float {
+  by_fleet.get(fleet - 1) else softfloat.zero
 }
 
 // A placement either leaves the new station empty, or is a placement of one robot fewer, plus a
 // robot there. So each total needs only its old value and the new one before it.
 fn add_station(edit by_fleet: [Float], demand: Float) {
+  claim every fleet in 0..by_fleet.size {
+    is_step(by_fleet[fleet], (old by_fleet)[fleet], demand, total_before(by_fleet, fleet))
+  }
+
   claim never allocates
 
   var one_fewer = softfloat.zero
-  for edit total in by_fleet {
+  for done, edit total in by_fleet {
+    invariant one_fewer == total_before(by_fleet, done)
+    invariant every fleet in 0..done {
+      is_step(by_fleet[fleet], (old by_fleet)[fleet], demand, total_before(by_fleet, fleet))
+    }
+
     total = total.add(demand.mul(one_fewer))
     one_fewer = total
   }

@@ -1,6 +1,12 @@
 // Lemmas that the nearest Float is within one part in 2^64 of the exact value.
 part of softfloat
 
+pub proof fn constants_are_exact() {
+  claim zero.value().numerator == 0, one.value().is_same_as(Rational.whole(1))
+
+  pow2_is_shift(63)
+}
+
 pub proof fn conversion_is_within_a_rounding(rounded: Float, exact: Rational) {
   require is_nearest_to(rounded, exact)
   claim rounded.value().is_within(1, exact)

@@ -1,0 +1,92 @@
+// What the figures would be if every placement of the robots were counted, with no rounding. None
+// of this runs. The claims in buzen.stet compare the computed figures with it.
+import ./fraction { Fraction }
+import ./rational { Rational }
+
+part proofs/placements
+
+// Each station's demand is a whole number of ticks, so that every weight is whole too.
+pub spec data Model { demands: List<Int>, ticks_per_second: Int }
+  where ticks_per_second > 0 and every demand in demands { demand >= 0 }
+
+pub spec fn Model.of(seconds: [Fraction]) -> Model {
+  claim result.demands.size == seconds.size
+  claim every station in 0..seconds.size {
+    result.demand(station).is_same_as(seconds[station].value())
+  }
+
+  last = seconds.last() else return Model { demands: [], ticks_per_second: 1 }
+  others = Model.of(seconds[..seconds.size - 1])
+  Model {
+    demands: others.demands.map(demand => demand * last.value().denominator)
+      + [last.value().numerator * others.ticks_per_second],
+    ticks_per_second: others.ticks_per_second * last.value().denominator,
+  }
+}
+
+pub spec fn Model.seconds(self, ticks: Int) -> Rational {
+  require ticks >= 0
+
+  Rational { numerator: ticks, denominator: @ticks_per_second }
+}
+
+pub spec fn Model.demand(self, station: Int) -> Rational {
+  require 0 <= station < @demands.size
+
+  @seconds(@demands[station])
+}
+
+// The warehouse with only its first few stations.
+pub spec fn Model.first(self, stations: Int) -> Model {
+  require 0 <= stations <= @demands.size
+
+  Model { ..self, demands: @demands[..stations] }
+}
+
+// G(robots), the total weight of all placements, with the demands in seconds.
+pub spec fn Model.total(self, robots: Int) -> Rational {
+  Rational {
+    numerator: total_weight(@demands, robots),
+    denominator: @ticks_per_second.power(robots),
+  }
+}
+
+// A placement has the number of robots at each station.
+spec fn is_placement(counts: [Int], stations: Int, robots: Int) -> Bool {
+  counts.size == stations and counts.sum() == robots and every count in counts { count >= 0 }
+}
+
+// The lemma `each_placement_is_listed_once` checks this list against `is_placement`.
+spec fn placements(stations: Int, robots: Int) -> List<List<Int>> {
+  decreases max(stations, 0) + max(robots + 1, 0)
+  claim every counts in result { is_placement(counts, stations, robots) }
+
+  if stations <= 0 or robots < 0 {
+    return if stations == 0 and robots == 0 { [[]] } else { [] }
+  }
+
+  placements(stations - 1, robots).map(counts => counts + [0])
+    + placements(stations, robots - 1).map(counts => with_robot_at_last(counts))
+}
+
+spec fn with_robot_at_last(counts: [Int]) -> List<Int> {
+  last = counts.last() else return []
+  counts[..counts.size - 1] + [last + 1]
+}
+
+// The product of each robot's station's demand.
+spec fn weight(demands: [Int], counts: [Int]) -> Int {
+  claim if every demand in demands { demand >= 0 } { result >= 0 }
+
+  if demands.is_empty() or counts.size != demands.size { return 1 }
+  last = demands.size - 1
+  weight(demands[..last], counts[..last]) * demands[last].power(counts[last])
+}
+
+spec fn total_weight(demands: [Int], robots: Int) -> Int {
+  opaque
+
+  claim if every demand in demands { demand >= 0 } { result >= 0 }
+
+  placements(demands.size, robots).sum(counts => weight(demands, counts))
+}

@@ -1,0 +1,130 @@
+// Lemmas that the computed totals stay close to the model's.
+part of buzen
+
+proof fn start_is_exact(by_fleet: [Float], exact: Model) {
+  require exact.demands.is_empty()
+  require every fleet, total in by_fleet {
+    total == if fleet == 0 { softfloat.one } else { softfloat.zero }
+  }
+
+  claim are_totals_of(by_fleet, exact)
+
+  prove every fleet in 0..by_fleet.size { is_total_of(by_fleet[fleet], exact, fleet) } by {
+    model.totals_start(exact, fleet)
+    softfloat.constants_are_exact()
+    prove by_fleet[fleet].value().is_same_as(exact.total(fleet))
+  }
+}
+
+proof fn station_keeps_accuracy(
+  before: [Float],
+  after: [Float],
+  demand: Float,
+  exact: Model,
+  station: Int,
+) {
+  require 0 <= station < exact.demands.size, before.size == after.size
+  require demand.value().is_within(1, exact.demand(station))
+  require are_totals_of(before, exact.first(station))
+  require every fleet in 0..after.size {
+    is_step(after[fleet], before[fleet], demand, total_before(after, fleet))
+  }
+
+  claim are_totals_of(after, exact.first(station + 1))
+
+  prove every fleet in 0..after.size {
+    is_total_of(after[fleet], exact.first(station + 1), fleet)
+  } by {
+    fleet_keeps_accuracy(before, after, demand, exact, station, fleet)
+  }
+}
+
+proof fn fleet_keeps_accuracy(
+  before: [Float],
+  after: [Float],
+  demand: Float,
+  exact: Model,
+  station: Int,
+  fleet: Int,
+) {
+  require 0 <= station < exact.demands.size, before.size == after.size, 0 <= fleet < after.size
+  require demand.value().is_within(1, exact.demand(station))
+  require are_totals_of(before, exact.first(station))
+  require every at in 0..after.size {
+    is_step(after[at], before[at], demand, total_before(after, at))
+  }
+
+  decreases fleet
+  claim is_total_of(after[fleet], exact.first(station + 1), fleet)
+
+  if fleet > 0 {
+    fleet_keeps_accuracy(before, after, demand, exact, station, fleet - 1)
+  }
+
+  (without, added) = (exact.first(station), exact.first(station + 1))
+  exact_demand = exact.demand(station)
+  error = roundings(without, fleet)
+  model.totals_start(added, fleet - 1)
+  error_of_step(
+    after[fleet],
+    before[fleet],
+    demand,
+    total_before(after, fleet),
+    error,
+    without.total(fleet),
+    exact_demand,
+    added.total(fleet - 1),
+  )
+  model.totals_follow_recurrence(exact, station, fleet)
+  sum = without.total(fleet).plus(exact_demand.times(added.total(fleet - 1)))
+  rational.errors_add_up(after[fleet].value(), error + 1, sum, 0, added.total(fleet))
+}
+
+proof fn error_of_step(
+  after: Float,
+  before: Float,
+  demand: Float,
+  one_fewer: Float,
+  error: Int,
+  exact_before: Rational,
+  exact_demand: Rational,
+  exact_fewer: Rational,
+) {
+  require is_step(after, before, demand, one_fewer)
+  require before.value().is_within(error, exact_before), demand.value().is_within(1, exact_demand)
+  require one_fewer.value().is_within(error - 2, exact_fewer)
+    or (one_fewer.is_zero() and exact_fewer.numerator == 0)
+
+  spec exact_product = exact_demand.times(exact_fewer)
+  spec exact_sum = exact_before.plus(exact_product)
+  claim after.value().is_within(error + 1, exact_sum)
+
+  unfold is_step(after, before, demand, one_fewer)
+  prove every product: Float {
+    if softfloat.is_nearest_product(product, demand, one_fewer)
+        and softfloat.is_nearest_sum(after, before, product) {
+      after.value().is_within(error + 1, exact_sum)
+    }
+  } by {
+    if one_fewer.value().is_within(error - 2, exact_fewer) {
+      softfloat.product_is_within_a_rounding(product, demand, one_fewer)
+      rational.error_of_product(
+        demand.value(),
+        1,
+        exact_demand,
+        one_fewer.value(),
+        error - 2,
+        exact_fewer,
+      )
+      unrounded = demand.value().times(one_fewer.value())
+      rational.errors_add_up(product.value(), 1, unrounded, error - 1, exact_product)
+    } else {
+      softfloat.product_is_within_a_rounding(product, demand, one_fewer)
+      prove product.value().numerator == 0
+    }
+
+    softfloat.sum_is_within_a_rounding(after, before, product)
+    rational.error_of_sum(before.value(), product.value(), error, exact_before, exact_product)
+    rational.errors_add_up(after.value(), 1, before.value().plus(product.value()), error, exact_sum)
+  }
+}
