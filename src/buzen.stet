@@ -9,7 +9,7 @@ import ./model { Model }
 import ./rational { Rational }
 import ./softfloat { Float }
 
-part proofs/totals
+part proofs/figures, proofs/totals
 
 pub const seconds_per_hour = Fraction.whole(3600)
 
@@ -19,6 +19,7 @@ pub type Fleet = Int where 1 <= it < 1 << 48
 // G(n), for each n from 0 to the largest fleet.
 pub type Totals { by_fleet: List<Float>, pub readonly exact: ProofOnly<Model> }
   claim are_totals_of(@by_fleet, @exact)
+  claim @exact.has_work(), every total in @by_fleet { total.value().numerator > 0 }
 
 spec fn are_totals_of(by_fleet: [Float], exact: Model) -> Bool {
   every fleet in 0..by_fleet.size { is_total_of(by_fleet[fleet], exact, fleet) }
@@ -57,6 +58,8 @@ pub fn Totals.new(demands: [Fraction], largest_fleet: Fleet) -> Totals {
   }
 
   prove exact.first(demands.size) == exact
+  proof model_has_work(demands)
+  proof no_total_is_zero(by_fleet, exact)
   Totals { by_fleet, exact: proof_only(exact) }
 }
 
@@ -98,7 +101,18 @@ fn add_station(edit by_fleet: [Float], demand: Float) {
 pub fn Totals.largest_fleet(self) -> Int { @by_fleet.size - 1 }
 
 pub fn Totals.orders_per_hour(self, fleet: Fleet) -> Fraction {
-  seconds_per_hour.div(@seconds_between_orders(fleet))
+  claim result.value().is_within(2 * roundings(@exact, fleet), @exact.orders_per_hour(fleet))
+
+  pace = @seconds_between_orders(fleet)
+  proof rational.error_of_quotient(
+    Rational.whole(3600),
+    0,
+    Rational.whole(3600),
+    pace.value(),
+    2 * roundings(@exact, fleet),
+    @exact.seconds_between_orders(fleet),
+  )
+  seconds_per_hour.div(pace)
 }
 
 // Returns how long an average order spends in lines, which is how much longer it takes than it
@@ -120,7 +134,12 @@ fn Totals.order_seconds(self, fleet: Fleet) -> Fraction {
 
 // A fleet of n finishes an order every G(n) / G(n - 1) seconds.
 fn Totals.seconds_between_orders(self, fleet: Fleet) -> Fraction {
-  @by_fleet[fleet].ratio(@by_fleet[fleet - 1])
+  claim result.value().is_within(2 * roundings(@exact, fleet), @exact.seconds_between_orders(fleet))
+  claim result.value().numerator > 0
+
+  pace = @by_fleet[fleet].ratio(@by_fleet[fleet - 1])
+  proof pace_is_accurate(self, fleet, pace.value())
+  pace
 }
 
 // Rounds a figure to nine decimal places. The floats' rounding disturbs the digits after those, and

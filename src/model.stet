@@ -3,7 +3,7 @@
 import ./fraction { Fraction }
 import ./rational { Rational }
 
-part proofs/placements
+part proofs/averages, proofs/placements
 
 // Each station's demand is a whole number of ticks, so that every weight is whole too.
 pub spec data Model { demands: List<Int>, ticks_per_second: Int }
@@ -51,6 +51,36 @@ pub spec fn Model.total(self, robots: Int) -> Rational {
   }
 }
 
+pub spec fn Model.has_work(self) -> Bool { @demands.sum() > 0 }
+
+// The lemma `throughput_matches_busy_time` checks this against the placements.
+pub spec fn Model.orders_per_hour(self, robots: Int) -> Rational {
+  require @has_work(), robots >= 1
+
+  Rational.whole(3600).over(@seconds_between_orders(robots))
+}
+
+pub spec fn Model.seconds_between_orders(self, robots: Int) -> Rational {
+  require @has_work(), robots >= 1
+  claim result.numerator > 0
+
+  @average(robots - 1, @all_weight(robots)).times(@seconds(1))
+}
+
+// The average of an amount, given its sum over all placements with each multiplied by its weight.
+pub spec fn Model.average(self, robots: Int, weighted_sum: Int) -> Rational {
+  require @has_work(), robots >= 0, weighted_sum >= 0
+
+  Rational { numerator: weighted_sum, denominator: @all_weight(robots) }
+}
+
+spec fn Model.all_weight(self, robots: Int) -> Int {
+  require @has_work(), robots >= 0
+  claim result > 0 by { total_weight_is_positive(@demands, robots) }
+
+  total_weight(@demands, robots)
+}
+
 // A placement has the number of robots at each station.
 spec fn is_placement(counts: [Int], stations: Int, robots: Int) -> Bool {
   counts.size == stations and counts.sum() == robots and every count in counts { count >= 0 }
@@ -89,4 +119,18 @@ spec fn total_weight(demands: [Int], robots: Int) -> Int {
   claim if every demand in demands { demand >= 0 } { result >= 0 }
 
   placements(demands.size, robots).sum(counts => weight(demands, counts))
+}
+
+// The weight of the placements that have a robot at this station.
+spec fn busy_weight(demands: [Int], robots: Int, station: Int) -> Int {
+  opaque
+
+  claim if every demand in demands { demand >= 0 } { result >= 0 }
+
+  placements(demands.size, robots)
+    .sum(counts => weight(demands, counts) * in_service(counts, station))
+}
+
+spec fn in_service(counts: [Int], station: Int) -> Int {
+  if 0 <= station < counts.size and counts[station] > 0 { 1 } else { 0 }
 }

@@ -98,7 +98,7 @@ pub fn Float.nearest(number: Fraction) -> Float {
 
 // Divides exactly. The result is small if the two are close, however enormous they both are.
 pub fn Float.ratio(self, divisor: Float) -> Fraction {
-  require not divisor.is_zero()
+  proved require not divisor.is_zero()
   claim result.value().is_same_as(@value().over(divisor.value())) by {
     exponents_subtract(self, divisor)
   }

@@ -128,3 +128,23 @@ proof fn error_of_step(
     rational.errors_add_up(after.value(), 1, before.value().plus(product.value()), error, exact_sum)
   }
 }
+
+proof fn model_has_work(demands: [Fraction]) {
+  require any demand in demands { demand.value().numerator > 0 }
+  claim Model.of(demands).has_work()
+
+  exact = Model.of(demands)
+  if demands.find_where(demand => demand.value().numerator > 0) is some(station) {
+    prove exact.demand(station).is_same_as(demands[station].value())
+    prove exact.demands[station] > 0
+  }
+}
+
+proof fn no_total_is_zero(by_fleet: [Float], exact: Model) {
+  require exact.has_work(), are_totals_of(by_fleet, exact)
+  require roundings(exact, by_fleet.size) < 1 << 64
+  claim every fleet in 0..by_fleet.size { by_fleet[fleet].value().numerator > 0 } by {
+    model.totals_are_positive(exact, fleet)
+    rational.error_keeps_sign(by_fleet[fleet].value(), roundings(exact, fleet), exact.total(fleet))
+  }
+}
