@@ -19,7 +19,8 @@ pub type Fleet = Int where 1 <= it < 1 << 48
 // G(n), for each n from 0 to the largest fleet.
 pub type Totals { by_fleet: List<Float>, pub readonly exact: ProofOnly<Model> }
   claim are_totals_of(@by_fleet, @exact)
-  claim @exact.has_work(), every total in @by_fleet { total.value().numerator > 0 }
+  claim every total in @by_fleet { total.value().numerator > 0 }
+  claim @exact.has_work(), @exact.demands.size <= Size.max_items()
 
 spec fn are_totals_of(by_fleet: [Float], exact: Model) -> Bool {
   every fleet in 0..by_fleet.size { is_total_of(by_fleet[fleet], exact, fleet) }
@@ -118,18 +119,41 @@ pub fn Totals.orders_per_hour(self, fleet: Fleet) -> Fraction {
 // Returns how long an average order spends in lines, which is how much longer it takes than it
 // would if its robot were alone.
 pub fn Totals.wait_seconds(self, fleet: Fleet) -> Fraction {
+  spec error = roundings(@exact, fleet)
+  spec order_time = @exact.order_seconds(fleet)
+  claim result.value().is_within_at_scale(8 * error, @exact.wait_seconds(fleet), order_time)
+  claim result.value().plus(@exact.order_seconds(1)).is_within(4 * error, order_time)
+
   // With m stations, a second robot adds at least 1/m to the time, which dwarfs the rounding.
-  @order_seconds(fleet).checked_sub(@order_seconds(1)) else panic("a lone robot is the quickest")
+  (in_fleet, alone) = (@order_seconds(fleet), @order_seconds(1))
+  wait = in_fleet.checked_sub(alone) else panic("a lone robot is the quickest")
+  proof wait_is_accurate(@exact, fleet, wait.value(), alone.value(), in_fleet.value())
+  wait
 }
 
 // Returns how many robots are waiting on average, by Little's law.
 pub fn Totals.robots_in_line(self, fleet: Fleet) -> Fraction {
-  @wait_seconds(fleet).div(@seconds_between_orders(fleet))
+  spec error = roundings(@exact, fleet)
+  claim result.value()
+    .is_within_at_scale(16 * error, @exact.robots_in_line(fleet), Rational.whole(fleet))
+
+  (wait, pace) = (@wait_seconds(fleet), @seconds_between_orders(fleet))
+  proof line_is_accurate(@exact, fleet, wait.value(), pace.value())
+  wait.div(pace)
 }
 
 // Each robot carries one order, so this is Little's law too.
 fn Totals.order_seconds(self, fleet: Fleet) -> Fraction {
-  @seconds_between_orders(fleet).mul(Fraction.whole(u64(fleet)))
+  spec error = 2 * roundings(@exact, fleet)
+  claim result.value().is_within(error, @exact.order_seconds(fleet))
+
+  pace = @seconds_between_orders(fleet)
+  proof {
+    (exact_pace, robots) = (@exact.seconds_between_orders(fleet), Rational.whole(fleet))
+    rational.error_of_product(pace.value(), error, exact_pace, robots, 0, robots)
+  }
+
+  pace.mul(Fraction.whole(u64(fleet)))
 }
 
 // A fleet of n finishes an order every G(n) / G(n - 1) seconds.

@@ -42,6 +42,9 @@ pub fn Fraction.exceeds(self, other: Fraction) -> Bool {
 
 // Returns none if `other` is the larger.
 pub fn Fraction.checked_sub(self, other: Fraction) -> Fraction? {
+  claim (result is none) == other.is_above(self)
+  claim if result is some(rest) { rest.value().plus(other.value()).is_same_as(@value()) }
+
   numerator = try @numerator.mul(other.denominator).checked_sub(other.numerator.mul(@denominator))
   Fraction { numerator, denominator: @denominator.mul(other.denominator) }
 }

@@ -67,8 +67,29 @@ pub spec fn Model.seconds_between_orders(self, robots: Int) -> Rational {
   @average(robots - 1, @all_weight(robots)).times(@seconds(1))
 }
 
+// How many robots are at a station that's serving another, on average.
+pub spec fn Model.robots_in_line(self, robots: Int) -> Rational {
+  require @has_work(), robots >= 1
+
+  @average(robots, line_weight(@demands, robots))
+}
+
+// The time that all the robots spend in lines, for each order that's finished.
+pub spec fn Model.wait_seconds(self, robots: Int) -> Rational {
+  require @has_work(), robots >= 1
+
+  @robots_in_line(robots).times(@seconds_between_orders(robots))
+}
+
+// The same for all of their time, whether they're in a line or being served.
+pub spec fn Model.order_seconds(self, robots: Int) -> Rational {
+  require @has_work(), robots >= 1
+
+  @seconds_between_orders(robots).times(Rational.whole(robots))
+}
+
 // The average of an amount, given its sum over all placements with each multiplied by its weight.
-pub spec fn Model.average(self, robots: Int, weighted_sum: Int) -> Rational {
+spec fn Model.average(self, robots: Int, weighted_sum: Int) -> Rational {
   require @has_work(), robots >= 0, weighted_sum >= 0
 
   Rational { numerator: weighted_sum, denominator: @all_weight(robots) }
@@ -133,4 +154,19 @@ spec fn busy_weight(demands: [Int], robots: Int, station: Int) -> Int {
 
 spec fn in_service(counts: [Int], station: Int) -> Int {
   if 0 <= station < counts.size and counts[station] > 0 { 1 } else { 0 }
+}
+
+// Each placement's weight, times the robots that are in line there.
+spec fn line_weight(demands: [Int], robots: Int) -> Int {
+  opaque
+
+  claim if every demand in demands { demand >= 0 } { result >= 0 }
+
+  placements(demands.size, robots).sum(counts => weight(demands, counts) * in_line(counts))
+}
+
+spec fn in_line(counts: [Int]) -> Int {
+  claim result >= 0
+
+  counts.sum(count => max(count - 1, 0))
 }

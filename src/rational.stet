@@ -49,6 +49,19 @@ pub spec fn Rational.is_within(self, roundings: Int, other: Rational) -> Bool {
   are_within(roundings, @numerator * other.denominator, other.numerator * @denominator)
 }
 
+// Whether the two differ by at most `roundings` parts in 2^64 of `scale`. A difference is only as
+// accurate as the numbers that it was taken from, however small it is itself.
+pub spec fn Rational.is_within_at_scale(
+  self,
+  roundings: Int,
+  other: Rational,
+  scale: Rational,
+) -> Bool {
+  gap = @numerator * other.denominator - other.numerator * @denominator
+  max(gap, -gap) * scale.denominator * (1 << 64)
+    <= roundings * scale.numerator * @denominator * other.denominator
+}
+
 spec fn are_within(roundings: Int, a: Int, b: Int) -> Bool {
   roundings >= 0 and (a - b) * (1 << 64) <= roundings * a and (b - a) * (1 << 64) <= roundings * b
 }

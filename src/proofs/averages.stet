@@ -46,6 +46,67 @@ proof fn busy_weight_is_a_total(demands: [Int], robots: Int, station: Int) {
   }
 }
 
+// The robots in line are all those that aren't being served.
+proof fn line_weight_from_totals(demands: [Int], robots: Int) {
+  decreases demands.size + max(robots + 1, 0)
+  claim line_weight(demands, robots)
+    == robots * total_weight(demands, robots) - demands.sum() * total_weight(demands, robots - 1)
+
+  total_weight_starts(demands, robots)
+  total_weight_starts(demands, robots - 1)
+  if robots < 0 or demands.is_empty() {
+    unfold line_weight(demands, robots)
+    return
+  }
+
+  last = demands.size - 1
+  line_weight_splits(demands, robots)
+  line_weight_from_totals(demands[..last], robots)
+  line_weight_from_totals(demands, robots - 1)
+  busy_weight_is_a_total(demands, robots - 1, last)
+  total_weight_starts(demands[..last], robots - 1)
+  total_weight_starts(demands, robots - 2)
+  total_weight_splits(demands, robots)
+  prove demands.sum() == demands[..last].sum() + demands[last]
+  if robots > 0 { total_weight_splits(demands, robots - 1) }
+}
+
+proof fn line_weight_splits(demands: [Int], robots: Int) {
+  require demands.size > 0, robots >= 0
+
+  spec last = demands.size - 1
+  claim line_weight(demands, robots)
+    == line_weight(demands[..last], robots)
+      + demands[last] * (line_weight(demands, robots - 1) + busy_weight(demands, robots - 1, last))
+
+  fewer = placements(demands.size, robots - 1)
+  prove every counts in fewer {
+    in_line(with_robot_at_last(counts)) == in_line(counts) + in_service(counts, last)
+  } by {
+    robot_waits_if_station_is_busy(counts)
+  }
+
+  weighted_sum_splits(
+    demands,
+    robots,
+    counts => in_line(counts),
+    counts => in_line(counts),
+    counts => in_line(counts) + in_service(counts, last),
+  )
+  prove fewer.sum(counts => weight(demands, counts) * (in_line(counts) + in_service(counts, last)))
+    == fewer.sum(counts => weight(demands, counts) * in_line(counts))
+      + fewer.sum(counts => weight(demands, counts) * in_service(counts, last))
+  unfold line_weight(demands, robots)
+  unfold line_weight(demands[..last], robots)
+  unfold line_weight(demands, robots - 1)
+  unfold busy_weight(demands, robots - 1, last)
+}
+
+proof fn robot_waits_if_station_is_busy(counts: [Int]) {
+  require counts.size > 0
+  claim in_line(with_robot_at_last(counts)) == in_line(counts) + in_service(counts, counts.size - 1)
+}
+
 // This is `total_weight_splits`, with each weight multiplied by some amount.
 proof fn weighted_sum_splits(
   demands: [Int],
@@ -125,4 +186,36 @@ pub proof fn totals_give_the_pace(exact: Model, robots: Int) {
   totals_are_positive(exact, robots - 1)
   prove exact.ticks_per_second.power(robots)
     == exact.ticks_per_second * exact.ticks_per_second.power(robots - 1)
+}
+
+// An order's time is its wait plus a lone robot's time, and each robot is in line or being served.
+pub proof fn waiting_and_service_add_up(exact: Model, robots: Int) {
+  require exact.has_work(), robots >= 1
+
+  spec service = exact.order_seconds(1)
+  spec being_served = service.over(exact.seconds_between_orders(robots))
+  claim exact.wait_seconds(robots).plus(service).is_same_as(exact.order_seconds(robots))
+  claim exact.robots_in_line(robots).plus(being_served).is_same_as(Rational.whole(robots))
+
+  line_weight_from_totals(exact.demands, robots)
+  lone_robot_only_takes_service(exact)
+}
+
+proof fn lone_robot_only_takes_service(exact: Model) {
+  require exact.has_work()
+  claim exact.order_seconds(1) == exact.seconds(exact.demands.sum())
+
+  total_weight_starts(exact.demands, 0)
+  total_weight_of_one_robot(exact.demands)
+}
+
+proof fn total_weight_of_one_robot(demands: [Int]) {
+  claim total_weight(demands, 1) == demands.sum()
+
+  total_weight_starts(demands, 0)
+  total_weight_starts(demands, 1)
+  if demands.size > 0 {
+    total_weight_splits(demands, 1)
+    total_weight_of_one_robot(demands[..demands.size - 1])
+  }
 }

@@ -94,6 +94,61 @@ pub proof fn error_of_quotient(
   error_of_product(a, j, exact_a, one.over(b), k, one.over(exact_b))
 }
 
+pub proof fn error_of_part(
+  part: Rational,
+  k: Int,
+  exact_part: Rational,
+  rest: Rational,
+  whole: Rational,
+) {
+  require part.plus(rest).is_within(k, whole), exact_part.plus(rest).is_same_as(whole), k <= 1 << 63
+  claim part.is_within_at_scale(2 * k, exact_part, whole)
+
+  (sum, exact_sum) = (part.plus(rest), exact_part.plus(rest))
+  errors_add_up(sum, k, whole, 0, exact_sum)
+  gap = part.numerator * exact_part.denominator - exact_part.numerator * part.denominator
+  (a, b) = (sum.numerator * exact_part.denominator, exact_sum.numerator * part.denominator)
+  scaling_keeps_error(k, a, b, rest.denominator)
+  error_as_share_of_either(k, a, b)
+  prove a - b == gap * rest.denominator
+  common = part.denominator * exact_part.denominator
+  prove b * whole.denominator == whole.numerator * common * rest.denominator
+  bound_in_other_terms(
+    gap * (1 << 64),
+    2 * k,
+    b,
+    rest.denominator,
+    whole.numerator * common,
+    whole.denominator,
+  )
+  bound_in_other_terms(
+    -gap * (1 << 64),
+    2 * k,
+    b,
+    rest.denominator,
+    whole.numerator * common,
+    whole.denominator,
+  )
+}
+
+proof fn error_as_share_of_either(k: Int, a: Int, b: Int) {
+  require a >= 0, b >= 0, are_within(k, a, b), k <= 1 << 63
+  claim (a - b) * (1 << 64) <= 2 * k * b, (b - a) * (1 << 64) <= 2 * k * b
+
+  mul_monotonic(k, 1 << 63, a)
+  mul_monotonic(a, 2 * b, k)
+}
+
+// If x <= k * a/b, and a/b is c/d, then x <= k * c/d.
+proof fn bound_in_other_terms(x: Int, k: Int, a: Int, b: Int, c: Int, d: Int) {
+  require b > 0, d > 0, x * b <= k * a, a * d == c * b
+  claim x * d <= k * c
+
+  mul_monotonic(x * b, k * a, d)
+  multiply_both_sides(a * d, c * b, k)
+  scaling_keeps_order(x * d, k * c, b)
+}
+
 proof fn scaling_keeps_error(k: Int, a: Int, b: Int, factor: Int) {
   require factor >= 0
   claim if are_within(k, a, b) { are_within(k, a * factor, b * factor) }
