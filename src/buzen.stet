@@ -124,11 +124,21 @@ pub fn Totals.wait_seconds(self, fleet: Fleet) -> Fraction {
   claim result.value().is_within_at_scale(8 * error, @exact.wait_seconds(fleet), order_time)
   claim result.value().plus(@exact.order_seconds(1)).is_within(4 * error, order_time)
 
-  // With m stations, a second robot adds at least 1/m to the time, which dwarfs the rounding.
   (in_fleet, alone) = (@order_seconds(fleet), @order_seconds(1))
-  wait = in_fleet.checked_sub(alone) else panic("a lone robot is the quickest")
+  proof lone_robot_is_quickest(@exact, fleet, alone.value(), in_fleet.value())
+  wait = in_fleet.checked_sub(alone) else @too_many_stations()
   proof wait_is_accurate(@exact, fleet, wait.value(), alone.value(), in_fleet.value())
   wait
+}
+
+// With m stations, a second robot adds at least 1/m to an order's time. Up to this many, that's
+// more than rounding can take away, so a wait can't come out negative.
+const safe_station_count = 1_000_000_000
+
+fn Totals.too_many_stations(self) -> never {
+  proved require @exact.demands.size > safe_station_count
+
+  panic("a lone robot is the quickest")
 }
 
 // Returns how many robots are waiting on average, by Little's law.

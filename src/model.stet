@@ -3,7 +3,7 @@
 import ./fraction { Fraction }
 import ./rational { Rational }
 
-part proofs/averages, proofs/placements
+part proofs/averages, proofs/crowding, proofs/placements
 
 // Each station's demand is a whole number of ticks, so that every weight is whole too.
 pub spec data Model { demands: List<Int>, ticks_per_second: Int }

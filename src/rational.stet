@@ -20,6 +20,10 @@ pub spec fn Rational.is_same_as(self, other: Rational) -> Bool {
   @numerator * other.denominator == other.numerator * @denominator
 }
 
+pub spec fn Rational.is_at_most(self, other: Rational) -> Bool {
+  @numerator * other.denominator <= other.numerator * @denominator
+}
+
 pub spec fn Rational.plus(self, other: Rational) -> Rational {
   Rational {
     numerator: @numerator * other.denominator + other.numerator * @denominator,
