@@ -18,7 +18,7 @@ pub type Fleet = Int where 1 <= it < 1 << 48
 
 // G(n), for each n from 0 to the largest fleet.
 pub type Totals { by_fleet: List<Float>, pub readonly exact: ProofOnly<Model> }
-  claim are_totals_of(@by_fleet, @exact)
+  claim @by_fleet.size > 1, are_totals_of(@by_fleet, @exact)
   claim every total in @by_fleet { total.value().numerator > 0 }
   claim @exact.has_work(), @exact.demands.size <= Size.max_items()
 
@@ -99,9 +99,10 @@ fn add_station(edit by_fleet: [Float], demand: Float) {
   }
 }
 
-pub fn Totals.largest_fleet(self) -> Int { @by_fleet.size - 1 }
+pub fn Totals.largest_fleet(self) -> Fleet { @by_fleet.size - 1 }
 
 pub fn Totals.orders_per_hour(self, fleet: Fleet) -> Fraction {
+  require fleet <= @largest_fleet()
   claim result.value().is_within(2 * roundings(@exact, fleet), @exact.orders_per_hour(fleet))
 
   pace = @seconds_between_orders(fleet)
@@ -119,6 +120,7 @@ pub fn Totals.orders_per_hour(self, fleet: Fleet) -> Fraction {
 // Returns how long an average order spends in lines, which is how much longer it takes than it
 // would if its robot were alone.
 pub fn Totals.wait_seconds(self, fleet: Fleet) -> Fraction {
+  require fleet <= @largest_fleet()
   spec error = roundings(@exact, fleet)
   spec order_time = @exact.order_seconds(fleet)
   claim result.value().is_within_at_scale(8 * error, @exact.wait_seconds(fleet), order_time)
@@ -143,6 +145,7 @@ fn Totals.too_many_stations(self) -> never {
 
 // Returns how many robots are waiting on average, by Little's law.
 pub fn Totals.robots_in_line(self, fleet: Fleet) -> Fraction {
+  require fleet <= @largest_fleet()
   spec error = roundings(@exact, fleet)
   claim result.value()
     .is_within_at_scale(16 * error, @exact.robots_in_line(fleet), Rational.whole(fleet))
@@ -154,6 +157,7 @@ pub fn Totals.robots_in_line(self, fleet: Fleet) -> Fraction {
 
 // Each robot carries one order, so this is Little's law too.
 fn Totals.order_seconds(self, fleet: Fleet) -> Fraction {
+  require fleet <= @largest_fleet()
   spec error = 2 * roundings(@exact, fleet)
   claim result.value().is_within(error, @exact.order_seconds(fleet))
 
@@ -168,6 +172,7 @@ fn Totals.order_seconds(self, fleet: Fleet) -> Fraction {
 
 // A fleet of n finishes an order every G(n) / G(n - 1) seconds.
 fn Totals.seconds_between_orders(self, fleet: Fleet) -> Fraction {
+  require fleet <= @largest_fleet()
   claim result.value().is_within(2 * roundings(@exact, fleet), @exact.seconds_between_orders(fleet))
   claim result.value().numerator > 0
 

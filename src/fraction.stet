@@ -69,7 +69,10 @@ pub fn Fraction.div(self, divisor: Fraction) -> Fraction {
   }
 }
 
-pub fn Fraction.times_power_of_two(self, exponent: Int) -> Fraction {
+// The limits are those of a Nat's shifts.
+pub type Shift = Int where -(1 << 56) <= it <= 1 << 56
+
+pub fn Fraction.times_power_of_two(self, exponent: Shift) -> Fraction {
   claim result.value() == @value().times(Rational.power_of_two(exponent))
 
   proof powers_of_two_agree(max(exponent, -exponent))

@@ -6,6 +6,7 @@ import ./buzen { Fleet, Totals }
 import ./fraction { Fraction }
 import ./report
 import ./sizing
+import ./softfloat
 import ./stations
 
 const program_name = "fleet-sizer"
@@ -36,6 +37,15 @@ fn complain(exit_code: u8, message: Str) -> u8 {
 }
 
 fn main() -> u8 {
+  // Only an exponent that's out of range or over a billion stations can cause a panic. The
+  // recursion is in `big`, which multiplies and divides long numbers by halves.
+  claim never panics except [
+    softfloat.add_exponents,
+    softfloat.exponent_gap,
+    buzen.Totals.too_many_stations,
+    "deep recursion",
+  ]
+
   options = cli.read<Options>(program_name) catch e { return cli.report(e) }
   target = parse_target(options.target) else return cli.report(
     cli.invalid(program_name, "--target has to be a number above 0, such as 90.5")

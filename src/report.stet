@@ -18,6 +18,9 @@ pub fn each_table_line<E>(totals: Totals, emit: fn(Str) fails E) {
 }
 
 fn row(totals: Totals, fleet: Fleet) -> List<Text> {
+  require fleet <= totals.largest_fleet()
+  claim result.size == headings.size
+
   [
     "{fleet}",
     figure(totals.orders_per_hour(fleet)),
@@ -49,5 +52,7 @@ fn figure(computed: Fraction) -> Text {
 }
 
 fn aligned(cells: [Text], widths: [Int]) -> Text {
+  require cells.size == widths.size
+
   List.filled_by(cells.size, column => cells[column].pad_start(widths[column])).join("  ")
 }

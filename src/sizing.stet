@@ -48,11 +48,15 @@ pub fn check_capacity(warehouse: Stations, target: Fraction) {
 }
 
 // Returns the throughput at which the station is never idle.
-pub fn capacity(station: Station) -> Fraction { buzen.seconds_per_hour.div(station.demand()) }
+pub fn capacity(station: Station) -> Fraction {
+  require not station.demand().is_zero()
+
+  buzen.seconds_per_hour.div(station.demand())
+}
 
 // Returns the first of the stations that have the most demand.
 fn busiest_station(warehouse: Stations) -> Station {
-  claim warehouse.has(result)
+  claim warehouse.has(result), seconds(result) > 0
   claim every station in warehouse { not is_busier(station, result) }
 
   var busiest = warehouse[0]

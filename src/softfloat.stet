@@ -4,7 +4,7 @@
 // Buzen's method only adds and multiplies weights, so there's no sign, infinity, NaN or subnormal.
 // An exponent that outgrows its word panics.
 import big
-import ./fraction { Fraction }
+import ./fraction { Fraction, Shift }
 import ./rational { Rational }
 
 part proofs/conversion, proofs/precision, proofs/rounding
@@ -105,8 +105,14 @@ pub fn Float.ratio(self, divisor: Float) -> Fraction {
 
   if @is_zero() { return Fraction.whole(0) }
   significands = Fraction.whole(@significand).div(Fraction.whole(divisor.significand))
-  significands.times_power_of_two(@exponent - divisor.exponent)
+  significands.times_power_of_two(exponent_gap(@exponent, divisor.exponent))
 }
+
+// Panics if the gap is more than a Nat can be shifted by.
+fn exponent_gap(a: Int, b: Int) -> Shift { a - b }
+
+// Panics if the sum outgrows its word. It's a function so that main's claim can allow just this.
+inline fn add_exponents(a: Int, b: Int) -> Int { a + b }
 
 pub fn Float.is_zero(self) -> Bool { @significand == 0 }
 
@@ -139,7 +145,7 @@ inline fn add_ordered(larger: Float, smaller: Float) -> Float {
   prove low % 2 == 0
   prove 2 * ((top_bit | (high >> 1)) * (1 << 64) + ((high <<% 63) | (low >> 1)))
     == (high + (1 << 64)) * (1 << 64) + low
-  round(top_bit | (high >> 1), (high <<% 63) | (low >> 1), larger.exponent + 1)
+  round(top_bit | (high >> 1), (high <<% 63) | (low >> 1), add_exponents(larger.exponent, 1))
 }
 
 // Returns the shifted word, and a second word that starts with the bits that were shifted out.
@@ -162,14 +168,14 @@ pub inline fn Float.mul(self, other: Float) -> Float {
   if @is_zero() or other.is_zero() { return zero }
   high = @significand.mul_high(other.significand)
   low = @significand *% other.significand
-  exponent = @exponent + other.exponent
+  exponent = add_exponents(@exponent, other.exponent)
   proof big.word_product_splits(@significand, other.significand)
   prove high * (1 << 64) + low == @significand * other.significand
   prove high >= top_bit / 2
-  if high >= top_bit { return round(high, low, exponent + 64) }
+  if high >= top_bit { return round(high, low, add_exponents(exponent, 64)) }
 
   // Both factors have their top bits set, so the product has at most one leading zero.
-  round((high << 1) | (low >> 63), low <<% 1, exponent + 63)
+  round((high << 1) | (low >> 63), low <<% 1, add_exponents(exponent, 63))
 }
 
 // Rounds (high + low / 2^64) * 2^exponent.
@@ -181,7 +187,7 @@ inline fn round(high: u64, low: u64, exponent: Int) -> Float {
   rounds_up = (low | (high & 1)) > top_bit
   significand = high +% u64(rounds_up)
   if significand == 0 {
-    return Float { significand: top_bit, exponent: exponent + 1 }
+    return Float { significand: top_bit, exponent: add_exponents(exponent, 1) }
   }
 
   Float { significand, exponent }

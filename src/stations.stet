@@ -8,7 +8,11 @@ pub data Station { name: Text, service_seconds: Fraction, visits_per_order: Frac
 pub type Stations = List<Station> where it.any(station => not station.demand().is_zero())
 
 // Returns the seconds of service that the station gives to an average order.
-pub fn Station.demand(self) -> Fraction { @service_seconds.mul(@visits_per_order) }
+pub fn Station.demand(self) -> Fraction {
+  claim result.value() == @service_seconds.value().times(@visits_per_order.value())
+
+  @service_seconds.mul(@visits_per_order)
+}
 
 pub type Problem =
   | not_utf8
@@ -61,6 +65,10 @@ fn next_filled_row(edit reader: csv.Reader) -> Bool {
 }
 
 fn read_header(edit reader: csv.Reader) -> List<Text> {
+  claim if succeeds {
+    every column in columns { result.has(column) }
+  }
+
   if not next_filled_row(edit reader) { fail Problem.missing_column(columns[0]) }
   header = reader.row.map(name => name.trim().lower_ascii())
   named = header.filter(name => not name.is_empty())
@@ -95,6 +103,8 @@ fn read_number(reader: csv.Reader, header: [Text], column: Str) -> Fraction {
 }
 
 fn read_cell(reader: csv.Reader, header: [Text], column: Str) -> Text {
+  require header.has(column), reader.row.size == header.size
+
   at = header.find(column) else panic("the header has every column")
   reader.row[at].trim()
 }
