@@ -20,8 +20,18 @@ pub fn Fraction.whole(number: u64) -> Fraction {
 
 // Reads digits with an optional decimal point, such as 12, 0.25 or .5.
 pub fn Fraction.parse(text: Str) -> Fraction? {
+  spec point = text.find('.') else text.size
+  spec places = text.bytes[min(point + 1, text.size)..]
+  spec digits = text.bytes[..point] + places
+  claim (result is not none) == (digits.size > 0 and every digit in digits { '0' <= digit <= '9' })
+  claim if result is some(number) {
+    number.numerator.value() == value_of_digits(digits, 10)
+      and number.denominator.value() == big.power(10, places.size)
+  }
+
   (whole, after_point) = text.cut('.')
   decimals = after_point else ""
+  prove "{whole}{decimals}".bytes == digits
   numerator = try Nat.parse_decimal("{whole}{decimals}", system.no_limit)
   Fraction { numerator, denominator: power_of_ten(decimals.size) }
 }
