@@ -32,6 +32,29 @@ test "every fleet has a row, and one is recommended" with scenarios {
   })
 }
 
+test "50 fleets are tried by default" with scenarios {
+  with_tool(() => {
+    expect run_command("in -t 90") == run_command("in -t 90 -n 50")
+  })
+}
+
+test "stations with no work, or next to none, change no figure" with scenarios {
+  with_tool(() => {
+    zeros = "0".repeat(400)
+    input = "{header}closed,900,0\nblink,0.{zeros}1,1\npack,30{zeros},0.{zeros[1..]}1\npick,10,2\ngate,0,5"
+    expect run_command("- -t 90 -n 3", input: input) == run_command("in -t 90 -n 3")
+  })
+}
+
+// No Float equals 28.8.
+test "a whole figure isn't printed as just under itself" with scenarios {
+  with_tool(() => {
+    lines = run_command("- -t 125 -n 40", input: "{header}pack,28.8,1").stdout
+    expect lines.lines()[1..=40].all(line => line.words().get(1) == "125.000")
+    expect lines.lines()[1..=40].all(line => line.ends_with(".000"))
+  })
+}
+
 test "no fleet is recommended if they all fall short" with scenarios {
   with_tool(() => {
     message = "no fleet up to 3 meets the target: the largest finishes 105.230 orders an hour. "
@@ -63,6 +86,17 @@ test "a column widens to fit its figures" with scenarios {
     expect lines.starts_with("""
       robots   orders/hour  wait/order (s)  robots in line
            1  36000000.000           0.000           0.000
+      """)
+  })
+}
+
+test "a column fits its widest figure, which is in the last row" with scenarios {
+  with_tool(() => {
+    printed = run_command("- -t 0.00000001 -n 3", input: "{header}age,137438953472,1").stdout
+    expect printed.starts_with("""
+      robots  orders/hour    wait/order (s)  robots in line
+           1        0.000             0.000           0.000
+           2        0.000  137438953472.000           1.000
       """)
   })
 }

@@ -3,7 +3,11 @@ import ./helpers { is_same, number }
 
 const all_ones = u64.max_value()
 
-fn float(significand: u64, exponent: Int) -> Float { Float { significand, exponent } }
+fn float(significand: u64, exponent: Int) -> Float {
+  require significand >= top_bit
+
+  Float { significand, exponent }
+}
 
 // Rounds exact * 2^exponent in the slow and obvious way.
 fn plain_round(exact: Nat, exponent: Int) -> Float {
