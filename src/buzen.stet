@@ -46,6 +46,7 @@ pub fn Totals.new(demands: [Fraction], largest_fleet: Fleet) -> Totals {
   proof start_is_exact(by_fleet, exact.first(0))
 
   for station, demand in demands {
+    // The totals are those of a warehouse that has only the stations so far.
     invariant are_totals_of(by_fleet, exact.first(station))
 
     spec before = by_fleet
@@ -58,7 +59,6 @@ pub fn Totals.new(demands: [Fraction], largest_fleet: Fleet) -> Totals {
     }
   }
 
-  prove exact.first(demands.size) == exact
   proof model_has_work(demands)
   proof no_total_is_zero(by_fleet, exact)
   Totals { by_fleet, exact: proof_only(exact) }
@@ -90,9 +90,6 @@ fn add_station(edit by_fleet: [Float], demand: Float) {
   var one_fewer = softfloat.zero
   for done, edit total in by_fleet {
     invariant one_fewer == total_before(by_fleet, done)
-    invariant every fleet in 0..done {
-      is_step(by_fleet[fleet], (old by_fleet)[fleet], demand, total_before(by_fleet, fleet))
-    }
 
     total = total.add(demand.mul(one_fewer))
     one_fewer = total
@@ -105,16 +102,7 @@ pub fn Totals.orders_per_hour(self, fleet: Fleet) -> Fraction {
   require fleet <= @largest_fleet()
   claim result.value().is_within(2 * roundings(@exact, fleet), @exact.orders_per_hour(fleet))
 
-  pace = @seconds_between_orders(fleet)
-  proof rational.error_of_quotient(
-    Rational.whole(3600),
-    0,
-    Rational.whole(3600),
-    pace.value(),
-    2 * roundings(@exact, fleet),
-    @exact.seconds_between_orders(fleet),
-  )
-  seconds_per_hour.div(pace)
+  seconds_per_hour.div(@seconds_between_orders(fleet))
 }
 
 // Returns how long an average order spends in lines, which is how much longer it takes than it

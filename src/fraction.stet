@@ -31,7 +31,6 @@ pub fn Fraction.parse(text: Str) -> Fraction? {
 
   (whole, after_point) = text.cut('.')
   decimals = after_point else ""
-  prove "{whole}{decimals}".bytes == digits
   numerator = try Nat.parse_decimal("{whole}{decimals}", system.no_limit)
   Fraction { numerator, denominator: power_of_ten(decimals.size) }
 }

@@ -169,9 +169,7 @@ pub inline fn Float.mul(self, other: Float) -> Float {
   high = @significand.mul_high(other.significand)
   low = @significand *% other.significand
   exponent = add_exponents(@exponent, other.exponent)
-  proof big.word_product_splits(@significand, other.significand)
   prove high * (1 << 64) + low == @significand * other.significand
-  prove high >= top_bit / 2
   if high >= top_bit { return round(high, low, add_exponents(exponent, 64)) }
 
   // Both factors have their top bits set, so the product has at most one leading zero.

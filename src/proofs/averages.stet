@@ -12,7 +12,6 @@ pub proof fn throughput_matches_busy_time(exact: Model, robots: Int, station: In
     .is_same_as(Rational.whole(3600).times(busy_share))
 
   busy_weight_is_a_total(exact.demands, robots, station)
-  totals_give_the_pace(exact, robots)
 }
 
 proof fn busy_weight_is_a_total(demands: [Int], robots: Int, station: Int) {
@@ -21,7 +20,6 @@ proof fn busy_weight_is_a_total(demands: [Int], robots: Int, station: Int) {
   claim busy_weight(demands, robots, station)
     == demands[station] * total_weight(demands, robots - 1)
 
-  unfold busy_weight(demands, robots, station)
   total_weight_starts(demands, robots - 1)
   if robots < 0 { return }
   last = demands.size - 1
@@ -52,12 +50,7 @@ proof fn line_weight_from_totals(demands: [Int], robots: Int) {
   claim line_weight(demands, robots)
     == robots * total_weight(demands, robots) - demands.sum() * total_weight(demands, robots - 1)
 
-  total_weight_starts(demands, robots)
-  total_weight_starts(demands, robots - 1)
-  if robots < 0 or demands.is_empty() {
-    unfold line_weight(demands, robots)
-    return
-  }
+  if robots < 0 or demands.is_empty() { return }
 
   last = demands.size - 1
   line_weight_splits(demands, robots)
@@ -65,10 +58,7 @@ proof fn line_weight_from_totals(demands: [Int], robots: Int) {
   line_weight_from_totals(demands, robots - 1)
   busy_weight_is_a_total(demands, robots - 1, last)
   total_weight_starts(demands[..last], robots - 1)
-  total_weight_starts(demands, robots - 2)
   total_weight_splits(demands, robots)
-  prove demands.sum() == demands[..last].sum() + demands[last]
-  if robots > 0 { total_weight_splits(demands, robots - 1) }
 }
 
 proof fn line_weight_splits(demands: [Int], robots: Int) {
@@ -80,11 +70,6 @@ proof fn line_weight_splits(demands: [Int], robots: Int) {
       + demands[last] * (line_weight(demands, robots - 1) + busy_weight(demands, robots - 1, last))
 
   fewer = placements(demands.size, robots - 1)
-  prove every counts in fewer {
-    in_line(with_robot_at_last(counts)) == in_line(counts) + in_service(counts, last)
-  } by {
-    robot_waits_if_station_is_busy(counts)
-  }
 
   weighted_sum_splits(
     demands,
@@ -96,15 +81,8 @@ proof fn line_weight_splits(demands: [Int], robots: Int) {
   prove fewer.sum(counts => weight(demands, counts) * (in_line(counts) + in_service(counts, last)))
     == fewer.sum(counts => weight(demands, counts) * in_line(counts))
       + fewer.sum(counts => weight(demands, counts) * in_service(counts, last))
-  unfold line_weight(demands, robots)
   unfold line_weight(demands[..last], robots)
-  unfold line_weight(demands, robots - 1)
   unfold busy_weight(demands, robots - 1, last)
-}
-
-proof fn robot_waits_if_station_is_busy(counts: [Int]) {
-  require counts.size > 0
-  claim in_line(with_robot_at_last(counts)) == in_line(counts) + in_service(counts, counts.size - 1)
 }
 
 // This is `total_weight_splits`, with each weight multiplied by some amount.
@@ -213,7 +191,6 @@ proof fn total_weight_of_one_robot(demands: [Int]) {
   claim total_weight(demands, 1) == demands.sum()
 
   total_weight_starts(demands, 0)
-  total_weight_starts(demands, 1)
   if demands.size > 0 {
     total_weight_splits(demands, 1)
     total_weight_of_one_robot(demands[..demands.size - 1])

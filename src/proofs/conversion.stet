@@ -51,23 +51,13 @@ proof fn nearer_than_a_neighbor(
     or (significand == top_bit and -2 * gap >= last_place)
 
   claim difference(significand * last_place * divisor, value) <= difference(other * divisor, value)
-
-  scaling_keeps_order(gap, last_place, divisor)
-  scaling_keeps_order(-gap, last_place, divisor)
-  scaling_keeps_order(-2 * gap, last_place, divisor)
 }
 
 proof fn rounding_ignores_terms(significand: Int, a: Rational, b: Rational) {
   require a.is_same_as(b), rounds_to_significand(a, significand)
   claim rounds_to_significand(b, significand)
 
-  a_margin = margin(a.numerator - significand * a.denominator, significand)
-  b_margin = margin(b.numerator - significand * b.denominator, significand)
   scaling_keeps_order(a.numerator, significand * a.denominator, b.denominator)
-  scaling_keeps_order(b.numerator, significand * b.denominator, a.denominator)
-  prove a_margin * b.denominator == b_margin * a.denominator
-  scaling_keeps_order(a_margin, a.denominator, b.denominator)
-  scaling_keeps_order(b_margin, b.denominator, a.denominator)
 }
 
 // 2^(a + b) is 2^a * 2^b, whatever their signs.
@@ -89,11 +79,6 @@ proof fn exponents_subtract(a: Float, b: Float) {
   claim significands.times(Rational.power_of_two(gap)).is_same_as(a.value().over(b.value()))
 
   exponents_add(a.exponent, -b.exponent)
-  multiply_both_sides(
-    pow2(gap) * pow2(-a.exponent) * pow2(b.exponent),
-    pow2(a.exponent) * pow2(-b.exponent) * pow2(-gap),
-    a.significand * b.significand,
-  )
 }
 
 spec fn is_below_power(number: Rational, exponent: Int) -> Bool {
@@ -105,15 +90,8 @@ proof fn quotient_is_below_power(dividend: Int, high: Int, divisor: Int, low: In
   require high >= 0, low >= 0, 0 <= dividend < big.power(2, high), divisor >= big.power(2, low)
   claim dividend * pow2(low - high) < pow2(high - low) * divisor
 
-  fraction.powers_of_two_agree(high)
   fraction.powers_of_two_agree(low)
-  if high >= low {
-    pow2_of_sum(high - low, low)
-    mul_monotonic(pow2(low), divisor, pow2(high - low))
-  } else {
-    pow2_of_sum(high, low - high)
-    scaling_keeps_order(dividend, pow2(high), pow2(low - high))
-  }
+  if high >= low { pow2_of_sum(high - low, low) } else { pow2_of_sum(high, low - high) }
 }
 
 proof fn bit_lengths_bound_the_number(number: Rational, above: Int, below: Int) {
@@ -134,10 +112,7 @@ proof fn scaling_moves_the_power(number: Rational, exponent: Int, bits: Int) {
 
   exponents_add(exponent, bits)
   (up, down) = (pow2(exponent + bits), pow2(-(exponent + bits)))
-  prove up * pow2(-exponent) == pow2(exponent) * pow2(bits) * down
-  multiply_both_sides(up * pow2(-exponent), pow2(exponent) * pow2(bits) * down, number.denominator)
   scaling_keeps_order(number.numerator * down, up * number.denominator, pow2(-exponent))
-  scaling_keeps_order(scaled.numerator, pow2(bits) * scaled.denominator, down)
 }
 
 // This is the rounding in `Float.nearest`, once it has chosen the exponent.
@@ -155,12 +130,4 @@ proof fn whole_is_a_significand(number: Rational, exponent: Int, scaled: Fractio
   scaling_moves_the_power(number, exponent, 64)
   exact = scaled.value()
   prove top_bit * exact.denominator <= exact.numerator < (1 << 64) * exact.denominator
-  scaling_keeps_order(whole, top_bit, exact.denominator)
-  scaling_keeps_order(whole, 1 << 64, exact.denominator)
-  if whole == 1 << 64 {
-    halved = Rational { numerator: exact.numerator, denominator: 2 * exact.denominator }
-    coarser = number.times(Rational.power_of_two(-(exponent + 1)))
-    prove halved.is_same_as(coarser) by { cases exponent >= 0 }
-    rounding_ignores_terms(top_bit, halved, coarser)
-  }
 }

@@ -25,16 +25,12 @@ proof fn equal_stations_are_quickest(demands: [Int], robots: Int) {
   claim (demands.size + robots - 1) * demands.sum() * total_weight(demands, robots - 1)
     <= demands.size * robots * total_weight(demands, robots)
 
-  total_weight_starts(demands, robots - 1)
   if robots == 0 or demands.sum() == 0 { return }
 
   (others, last) = (demands[..demands.size - 1], demands[demands.size - 1])
   equal_stations_are_quickest(others, robots)
   equal_stations_are_quickest(demands, robots - 1)
   total_weight_splits(demands, robots)
-  total_weight_splits(demands, robots - 1)
-  total_weight_starts(others, robots)
-  prove demands.sum() == others.sum() + last
   if others.size > 0 {
     bound_survives_a_station(
       others.size,

@@ -6,20 +6,12 @@ pub proof fn errors_add_up(a: Rational, j: Int, b: Rational, k: Int, c: Rational
   require a.is_within(j, b), b.is_within(k, c)
   claim a.is_within(j + k, c)
 
-  scaling_keeps_error(j, a.numerator * b.denominator, b.numerator * a.denominator, c.denominator)
-  scaling_keeps_error(k, b.numerator * c.denominator, c.numerator * b.denominator, a.denominator)
   whole_errors_add_up(
     a.numerator * b.denominator * c.denominator,
     j,
     b.numerator * a.denominator * c.denominator,
     k,
     c.numerator * b.denominator * a.denominator,
-  )
-  scaling_keeps_error(
-    j + k,
-    a.numerator * c.denominator,
-    c.numerator * a.denominator,
-    b.denominator,
   )
 }
 
@@ -31,8 +23,6 @@ pub proof fn error_may_grow(a: Rational, j: Int, b: Rational, k: Int) {
 pub proof fn error_keeps_sign(a: Rational, k: Int, exact: Rational) {
   require a.is_within(k, exact), k < 1 << 64, exact.numerator > 0
   claim a.numerator > 0
-
-  scaling_keeps_order(k, 1 << 64, exact.numerator * a.denominator)
 }
 
 pub proof fn error_of_sum(a: Rational, b: Rational, k: Int, exact_a: Rational, exact_b: Rational) {
@@ -108,11 +98,8 @@ pub proof fn error_of_part(
   errors_add_up(sum, k, whole, 0, exact_sum)
   gap = part.numerator * exact_part.denominator - exact_part.numerator * part.denominator
   (a, b) = (sum.numerator * exact_part.denominator, exact_sum.numerator * part.denominator)
-  scaling_keeps_error(k, a, b, rest.denominator)
   error_as_share_of_either(k, a, b)
-  prove a - b == gap * rest.denominator
   common = part.denominator * exact_part.denominator
-  prove b * whole.denominator == whole.numerator * common * rest.denominator
   bound_in_other_terms(
     gap * (1 << 64),
     2 * k,
@@ -157,6 +144,8 @@ pub proof fn errors_keep_order(
     gap,
   )
   if low.is_at_most(high) { return }
+
+  // If they had crossed, the exact numbers would be within j + k roundings of each other.
   if exact_high.is_at_most(low) {
     between_is_within(j, exact_low, exact_high, low)
     error_may_grow(exact_low, j, exact_high, j + k)
@@ -171,8 +160,6 @@ proof fn gap_exceeds_error(k: Int, low: Int, high: Int, base: Int, gap: Int) {
   require k * (base + gap) < gap * (1 << 64), low * (base + gap) <= high * base
   claim low <= high, not are_within(k, low, high)
 
-  scaling_keeps_order(low, high, base + gap)
-  scaling_keeps_order(k * (base + gap), gap * (1 << 64), high)
   scaling_keeps_order((high - low) * (1 << 64), k * high, base + gap)
 }
 
@@ -182,50 +169,34 @@ proof fn between_is_within(k: Int, low: Rational, middle: Rational, high: Ration
 
   (a, b, c) = (low.denominator, middle.denominator, high.denominator)
   mul_monotonic(low.numerator * b, middle.numerator * a, c)
-  mul_monotonic(middle.numerator * c, high.numerator * b, a)
-  scaling_keeps_error(k, low.numerator * c, high.numerator * a, b)
   whole_between_is_within(
     k,
     low.numerator * b * c,
     middle.numerator * a * c,
     high.numerator * a * b,
   )
-  scaling_keeps_error(k, low.numerator * b, middle.numerator * a, c)
-  scaling_keeps_error(k, middle.numerator * c, high.numerator * b, a)
 }
 
 proof fn whole_between_is_within(k: Int, low: Int, middle: Int, high: Int) {
   require 0 <= low <= middle <= high, are_within(k, low, high)
   claim are_within(k, low, middle), are_within(k, middle, high)
-
-  losses_add_up(middle, 0, high, k, low)
 }
 
 proof fn error_as_share_of_either(k: Int, a: Int, b: Int) {
   require a >= 0, b >= 0, are_within(k, a, b), k <= 1 << 63
   claim (a - b) * (1 << 64) <= 2 * k * b, (b - a) * (1 << 64) <= 2 * k * b
-
-  mul_monotonic(k, 1 << 63, a)
-  mul_monotonic(a, 2 * b, k)
 }
 
 // If x <= k * a/b, and a/b is c/d, then x <= k * c/d.
 proof fn bound_in_other_terms(x: Int, k: Int, a: Int, b: Int, c: Int, d: Int) {
   require b > 0, d > 0, x * b <= k * a, a * d == c * b
   claim x * d <= k * c
-
-  mul_monotonic(x * b, k * a, d)
-  multiply_both_sides(a * d, c * b, k)
-  scaling_keeps_order(x * d, k * c, b)
 }
 
 proof fn scaling_keeps_error(k: Int, a: Int, b: Int, factor: Int) {
   require factor >= 0
   claim if are_within(k, a, b) { are_within(k, a * factor, b * factor) }
   claim if factor > 0 and are_within(k, a * factor, b * factor) { are_within(k, a, b) }
-
-  scaling_keeps_order((a - b) * (1 << 64), k * a, factor)
-  scaling_keeps_order((b - a) * (1 << 64), k * b, factor)
 }
 
 proof fn whole_errors_add_up(a: Int, j: Int, b: Int, k: Int, c: Int) {
@@ -240,12 +211,4 @@ proof fn losses_add_up(a: Int, j: Int, b: Int, k: Int, c: Int) {
   require a >= 0, b >= 0, c >= 0, j >= 0, k >= 0
   require (a - b) * (1 << 64) <= j * a, (b - c) * (1 << 64) <= k * b
   claim (a - c) * (1 << 64) <= (j + k) * a
-
-  if b <= a {
-    mul_monotonic(b, a, k)
-  } else if k <= 1 << 64 {
-    mul_monotonic(a, b, (1 << 64) - k)
-  } else {
-    mul_monotonic(1 << 64, k, a)
-  }
 }

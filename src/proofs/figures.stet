@@ -129,8 +129,4 @@ proof fn slowdown_dwarfs_rounding(stations: Int, other_robots: Int) {
   require 0 < stations <= safe_station_count, 0 < other_robots < 1 << 48
   claim (4 * stations + 6 * other_robots + 12) * (stations + other_robots)
     < other_robots * (1 << 64)
-
-  mul_monotonic(stations, safe_station_count, stations)
-  mul_monotonic(stations, safe_station_count, other_robots)
-  mul_monotonic(other_robots, 1 << 48, other_robots)
 }

@@ -36,11 +36,8 @@ proof fn total_weight_splits(demands: [Int], robots: Int) {
     == total_weight(demands[..last], robots) + demands[last] * total_weight(demands, robots - 1)
 
   (empty, fewer) = (placements(last, robots), placements(demands.size, robots - 1))
-  prove demands == demands[..last] + [demands[last]]
   prove every counts in empty {
     weight(demands, counts + [0]) == weight(demands[..last], counts)
-  } by {
-    empty_station_keeps_weight(demands[..last], demands[last], counts)
   }
 
   prove every counts in fewer {
@@ -56,8 +53,6 @@ proof fn total_weight_splits(demands: [Int], robots: Int) {
     counts => weight(demands, with_robot_at_last(counts)),
   )
   unfold total_weight(demands, robots)
-  unfold total_weight(demands, robots - 1)
-  unfold total_weight(demands[..last], robots)
 }
 
 proof fn total_weight_starts(demands: [Int], robots: Int) {
@@ -69,18 +64,7 @@ proof fn total_weight_starts(demands: [Int], robots: Int) {
     total_weight_splits(demands, 0)
     total_weight_starts(demands[..demands.size - 1], 0)
     total_weight_starts(demands, -1)
-  } else {
-    unfold total_weight(demands, robots)
   }
-}
-
-pub proof fn totals_start(exact: Model, robots: Int) {
-  claim if robots == 0 { exact.total(robots) == Rational.whole(1) }
-  claim if robots < 0 or (robots > 0 and exact.demands.is_empty()) {
-    exact.total(robots).numerator == 0
-  }
-
-  total_weight_starts(exact.demands, robots)
 }
 
 pub proof fn totals_follow_recurrence(exact: Model, station: Int, robots: Int) {
@@ -91,7 +75,6 @@ pub proof fn totals_follow_recurrence(exact: Model, station: Int, robots: Int) {
   claim exact.first(station).total(robots).plus(with_robot_there).is_same_as(added.total(robots))
 
   total_weight_splits(added.demands, robots)
-  total_weight_starts(added.demands, robots - 1)
   prove added.demands[..station] == exact.first(station).demands
   if robots > 0 {
     prove exact.ticks_per_second.power(robots)

@@ -3,19 +3,11 @@ part of softfloat
 
 pub proof fn constants_are_exact() {
   claim zero.value().numerator == 0, one.value().is_same_as(Rational.whole(1))
-
-  pow2_is_shift(63)
 }
 
 pub proof fn conversion_is_within_a_rounding(rounded: Float, exact: Rational) {
   require is_nearest_to(rounded, exact)
   claim rounded.value().is_within(1, exact)
-
-  if rounded.significand != 0 {
-    scaled = exact.times(Rational.power_of_two(-rounded.exponent))
-    mul_monotonic(top_bit, rounded.significand, scaled.denominator)
-    scaling_keeps_order(top_bit, rounded.significand, scaled.denominator)
-  }
 }
 
 pub proof fn sum_is_within_a_rounding(rounded: Float, a: Float, b: Float) {
@@ -40,11 +32,6 @@ pub proof fn product_is_within_a_rounding(rounded: Float, a: Float, b: Float) {
   (count, unit) = (a.significand * b.significand, a.exponent + b.exponent)
   nearest_is_within_a_rounding(rounded, count, unit)
   exponents_add(a.exponent, b.exponent)
-  multiply_both_sides(
-    pow2(unit) * pow2(-a.exponent) * pow2(-b.exponent),
-    pow2(a.exponent) * pow2(b.exponent) * pow2(-unit),
-    count,
-  )
   rational.errors_add_up(rounded.value(), 1, units(count, unit), 0, a.value().times(b.value()))
 }
 
@@ -55,7 +42,6 @@ proof fn nearest_is_within_a_rounding(rounded: Float, exact: Int, unit: Int) {
   if rounded.significand != 0 {
     count = rounded.in_units(unit)
     scale = Rational.power_of_two(unit)
-    scaling_keeps_order(top_bit, rounded.significand, pow2(rounded.exponent - unit))
     rational.error_of_product(Rational.whole(count), 1, Rational.whole(exact), scale, 0, scale)
     units_keep_the_value(rounded, unit)
     rational.errors_add_up(rounded.value(), 0, units(count, unit), 1, units(exact, unit))
@@ -67,9 +53,4 @@ proof fn units_keep_the_value(float: Float, unit: Int) {
   claim units(float.in_units(unit), unit).is_same_as(float.value())
 
   exponents_add(float.exponent - unit, unit)
-  multiply_both_sides(
-    pow2(float.exponent) * pow2(-unit),
-    pow2(float.exponent - unit) * pow2(unit) * pow2(-float.exponent),
-    float.significand,
-  )
 }

@@ -28,6 +28,7 @@ proof fn neighbors_are_apart(float: Float, other: Float, unit: Int) {
     or -gap >= last_place
     or (float.significand == top_bit and -2 * gap >= last_place)
 
+  // The one with the higher exponent has a last place that's at least twice as large.
   other_place = pow2(other.exponent - unit)
   if other.exponent > float.exponent {
     prove other_place >= 2 * last_place

@@ -10,9 +10,7 @@ proof fn start_is_exact(by_fleet: [Float], exact: Model) {
   claim are_totals_of(by_fleet, exact)
 
   prove every fleet in 0..by_fleet.size { is_total_of(by_fleet[fleet], exact, fleet) } by {
-    model.totals_start(exact, fleet)
     softfloat.constants_are_exact()
-    prove by_fleet[fleet].value().is_same_as(exact.total(fleet))
   }
 }
 
@@ -64,7 +62,6 @@ proof fn fleet_keeps_accuracy(
   (without, added) = (exact.first(station), exact.first(station + 1))
   exact_demand = exact.demand(station)
   error = roundings(without, fleet)
-  model.totals_start(added, fleet - 1)
   error_of_step(
     after[fleet],
     before[fleet],
@@ -99,7 +96,6 @@ proof fn error_of_step(
   spec exact_sum = exact_before.plus(exact_product)
   claim after.value().is_within(error + 1, exact_sum)
 
-  unfold is_step(after, before, demand, one_fewer)
   prove every product: Float {
     if softfloat.is_nearest_product(product, demand, one_fewer)
         and softfloat.is_nearest_sum(after, before, product) {
@@ -118,26 +114,16 @@ proof fn error_of_step(
       )
       unrounded = demand.value().times(one_fewer.value())
       rational.errors_add_up(product.value(), 1, unrounded, error - 1, exact_product)
-    } else {
-      softfloat.product_is_within_a_rounding(product, demand, one_fewer)
-      prove product.value().numerator == 0
     }
 
     softfloat.sum_is_within_a_rounding(after, before, product)
     rational.error_of_sum(before.value(), product.value(), error, exact_before, exact_product)
-    rational.errors_add_up(after.value(), 1, before.value().plus(product.value()), error, exact_sum)
   }
 }
 
 proof fn model_has_work(demands: [Fraction]) {
   require any demand in demands { demand.value().numerator > 0 }
   claim Model.of(demands).has_work()
-
-  exact = Model.of(demands)
-  if demands.find_where(demand => demand.value().numerator > 0) is some(station) {
-    prove exact.demand(station).is_same_as(demands[station].value())
-    prove exact.demands[station] > 0
-  }
 }
 
 proof fn no_total_is_zero(by_fleet: [Float], exact: Model) {
