@@ -16,7 +16,7 @@ pub const seconds_per_hour = Fraction.whole(3600)
 // The upper limit is a list's. Memory runs out long before it.
 pub type Fleet = Int where 1 <= it < 1 << 48
 
-// G(n), for each n from 0 to the largest fleet.
+// G(n), for each n from 0 to the largest fleet. `exact` is the warehouse that they were made from.
 pub type Totals { by_fleet: List<Float>, pub readonly exact: ProofOnly<Model> }
   claim @by_fleet.size > 1, are_totals_of(@by_fleet, @exact)
   claim every total in @by_fleet { total.value().numerator > 0 }
@@ -109,9 +109,12 @@ pub fn Totals.orders_per_hour(self, fleet: Fleet) -> Fraction {
 // would if its robot were alone.
 pub fn Totals.wait_seconds(self, fleet: Fleet) -> Fraction {
   require fleet <= @largest_fleet()
+
   spec error = roundings(@exact, fleet)
   spec order_time = @exact.order_seconds(fleet)
   claim result.value().is_within_at_scale(8 * error, @exact.wait_seconds(fleet), order_time)
+
+  // `robots_in_line` needs the same limit in this form.
   claim result.value().plus(@exact.order_seconds(1)).is_within(4 * error, order_time)
 
   (in_fleet, alone) = (@order_seconds(fleet), @order_seconds(1))

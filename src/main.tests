@@ -41,7 +41,8 @@ test "50 fleets are tried by default" with scenarios {
 test "stations with no work, or next to none, change no figure" with scenarios {
   with_tool(() => {
     zeros = "0".repeat(400)
-    input = "{header}closed,900,0\nblink,0.{zeros}1,1\npack,30{zeros},0.{zeros[1..]}1\npick,10,2\ngate,0,5"
+    input = "{header}closed,900,0\nblink,0.{zeros}1,1\n"
+      + "pack,30{zeros},0.{zeros[1..]}1\npick,10,2\ngate,0,5"
     expect run_command("- -t 90 -n 3", input: input) == run_command("in -t 90 -n 3")
   })
 }

@@ -60,11 +60,12 @@ pub spec fn Model.orders_per_hour(self, robots: Int) -> Rational {
   Rational.whole(3600).over(@seconds_between_orders(robots))
 }
 
+// G(robots) / G(robots - 1).
 pub spec fn Model.seconds_between_orders(self, robots: Int) -> Rational {
   require @has_work(), robots >= 1
   claim result.numerator > 0
 
-  @average(robots - 1, @all_weight(robots)).times(@seconds(1))
+  @seconds(@all_weight(robots)).over(Rational.whole(@all_weight(robots - 1)))
 }
 
 // How many robots are at a station that's serving another, on average.
