@@ -30,3 +30,4 @@
 - A station's name can't be blank or repeated.
 - The CSV's columns may be in any order and any case. Other columns, blank rows and spaces around an
   unquoted cell are ignored.
+- Two columns can't have the same name, and a row that isn't blank needs a cell for each column.

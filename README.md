@@ -59,21 +59,52 @@ Besides the list of stations, a run takes 16 bytes for each fleet size. A millio
 and 2 seconds with 4 stations, and 16 MB and 11 seconds with 1,000.
 
 ## What's proved
-These hold for every call that returns. A float's exponent is checked at run time, and would stop the
-program if it outgrew its word.
-- Every sum and product of floats is the nearest float to the exact result, and a tie goes to the
-  even significand.
+**Rounding**
+- A decimal is read as its exact value, and no other text is taken for a number.
+- A station's service time times its visits is worked out exactly, and becomes the nearest float.
+- Every sum and product of floats is the nearest float to the exact result, and each step of the
+  recurrence is one such product and one such sum. A tie always goes to the even significand.
+
+**The figures** are those of counting every placement of the robots with no rounding
+(src/model.stet), to within these limits, where e is (stations + 3 × robots) / 2^64:
+
+| Figure | Is off by at most | With 1,000 stations and 100,000 robots |
+|-|-|-|
+| Orders an hour | 2e of itself, or of the exact figure if that's larger | 4 parts in 10^14 |
+| Wait | 8e of an order's whole time, with its service | 2 parts in 10^13 |
+| Robots in line | 16e of the fleet | 3 parts in 10^13 |
+
+So a wait that's tiny beside the service time may have few digits right. The proof stops before the
+figures are printed, and it takes as given that the warehouse spends time in each placement in
+proportion to its weight.
+
+**The verdict**
 - Given the stations as they were read, a target is refused exactly when it would give some station
   more than an hour's work in an hour. The station that's blamed is overloaded, and none is busier.
 - The fleet that's chosen is the smallest whose computed throughput meets the target, and none is
   chosen only if none up to `--max-fleet` does. A computed throughput that reaches the target always
   counts as meeting it, and one that's short by over a billionth of an order an hour never does.
-- The recurrence keeps one total for each fleet size, and adding a station to them allocates nothing.
+
+**Memory.** The recurrence keeps one total for each fleet size, and adding a station to them
+allocates nothing.
+
+**No input makes the program panic,** apart from the checks below. In particular no total is zero,
+and every number can be converted to a float. That doesn't cover running out of memory or stack, or
+say that a run ends, and the other proofs are about calls that return. They all rely on the claims
+of Stet's own libraries.
+
+## What's checked at run time
+Each of these stops the program, so none can lead to a wrong figure.
+- A float's exponent has to fit in its word, and those of two neighboring totals have to be within
+  2^56 of each other.
+- A wait can't be negative. It's proved that only a list of over a billion stations could fail this.
 
 ## What's only tested
-- That the computed throughput and waiting are right. They're compared with counting every
-  placement, with the formula for equal stations at up to 200,000 robots, and with mean value
-  analysis in 60-digit decimals.
-- Reading the options and the CSV, converting a decimal to the nearest float, and all that's printed.
+- Reading the options and the CSV, and that main passes what it read to the proved functions.
+- All that's printed, and the exit codes. The built program's table is compared with mean value
+  analysis in 60-digit decimals, and with the formula for equal stations at 200,000 robots.
+- That the first of equally busy stations is the one named.
+- The whole program's memory. test/memory.py measures it with many robots, many stations and both,
+  and allows 16 bytes for each fleet size and 512 for each station, above a fixed amount.
 
-The whole program's memory was measured by hand.
+To run it all, use `stet prove --thorough` and `stet test --thorough --scripts`, which needs python3.
