@@ -73,6 +73,16 @@ test "a target beyond capacity is refused, with the station's name and no table"
   })
 }
 
+// A spreadsheet writes 2/3 like this, which leaves the capacity just under 120.
+test "a refusal doesn't give the refused target as the capacity" with scenarios {
+  with_tool(() => {
+    message = "no fleet can meet the target: the busiest station, \"pack\", "
+      + "has a capacity of 119.999 orders an hour"
+    expect run_command("- -t 120", input: "{header}pack,45,0.666666666666667")
+      == complaint(3, message)
+  })
+}
+
 test "a station's name can't control the terminal" with scenarios {
   with_tool(() => {
     refused = run_command("- -t 999", input: "{header}Süd\u{1b}[2J,30,1")
