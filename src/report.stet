@@ -40,8 +40,10 @@ pub fn shortfall(totals: Totals) -> Text {
 }
 
 pub fn beyond_capacity(busiest: Station) -> Text {
+  // The capacity is exact, and rounding it up could make it seem to allow the target.
+  capacity = sizing.capacity(busiest).truncated_text(printed_places)
   "no fleet can meet the target: the busiest station, \"{busiest.name}\", "
-    + "has a capacity of {rate(sizing.capacity(busiest))}"
+    + "has a capacity of {capacity} orders an hour"
 }
 
 fn rate(orders_per_hour: Fraction) -> Text { "{figure(orders_per_hour)} orders an hour" }
