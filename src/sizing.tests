@@ -21,6 +21,21 @@ test "a target that's met exactly doesn't cost another robot" {
   }
 }
 
+// Two equal stations reach n / (n + 1) of their capacity, so the last robots add very little.
+test "a fleet that falls just short isn't chosen" {
+  expect fleet_for(["20", "30"], "72.0000000004") == 2
+  expect fleet_for(["10000000000000", "10000000000000"], "0.0000000003") == 5
+
+  totals = Totals([number("3600"), number("3600")], 100_000)
+  expect smallest_fleet(totals, number("0.99999")) == 99_999
+}
+
+test "one robot meets a lone station's capacity, however many digits that has" {
+  (demand, capacity) =
+    each(("9830.4", "0.3662109375"), ("0.00000009", "40000000000"), ("0.00000003", "120000000000"))
+  expect fleet_for([demand], capacity) == 1
+}
+
 test "the largest fleet is tried, and none beyond it" {
   expect fleet_for(["30", "30"], "118.81") == 100
   expect fleet_for(["30", "30"], "118.82") is none
