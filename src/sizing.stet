@@ -87,6 +87,14 @@ pub fn smallest_fleet(totals: Totals, target: Fraction) -> Fleet? {
     }
   }
 
+  // The chosen fleet never falls short, and the floats' rounding never costs the planner a robot.
+  claim if result is some(chosen) { not target.is_above(totals.orders_per_hour(chosen)) }
+  claim every fleet in 1..=totals.largest_fleet() {
+    if target.value().is_at_most(totals.exact.orders_per_hour(fleet)) {
+      result is some(chosen) and chosen <= fleet
+    }
+  }
+
   // A binary search would rely on the computed throughput never falling, and rounding can break
   // that.
   for fleet in 1..=totals.largest_fleet() {

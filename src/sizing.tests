@@ -36,6 +36,23 @@ test "one robot meets a lone station's capacity, however many digits that has" {
   expect fleet_for([demand], capacity) == 1
 }
 
+type Count = Int where 1 <= it <= 30
+type Digits = Int where 1 <= it <= 1_000_000
+type Zeros = Int where 0 <= it <= 40
+
+test "a fleet meets its exact throughput and no more, at any scale" (
+  other_stations: Count,
+  fleet: Count,
+  digits: Digits,
+  zeros: Zeros,
+) {
+  demand = number("{digits}{"0".repeat(zeros)}").div(number("1{"0".repeat(20)}"))
+  totals = Totals(List.filled(other_stations + 1, demand), fleet + 1)
+  exact = number("{3600 * fleet}").div(number("{fleet + other_stations}")).div(demand)
+  expect smallest_fleet(totals, exact) == fleet
+  expect smallest_fleet(totals, exact.mul(number("1.0000000000000001"))) == fleet + 1
+}
+
 test "the largest fleet is tried, and none beyond it" {
   expect fleet_for(["30", "30"], "118.81") == 100
   expect fleet_for(["30", "30"], "118.82") is none
