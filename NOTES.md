@@ -7,7 +7,14 @@
   its own line and its share of the visits.
 - **What about a target equal to the capacity?** It isn't beyond it, so it isn't refused. With two
   working stations or more, the exact throughput only approaches the capacity, but the computed one
-  is rounded, and may meet it at a very large fleet.
+  meets it once the gap is within the floats' error. Stations of 20 and 30 seconds get 92 robots for
+  120 an hour, though 27 robots finish 119.999. If two stations tie for busiest, no practical fleet
+  meets it, and the advice to try a larger `--max-fleet` doesn't help. The alternative is to refuse
+  such a target.
+- **May a fleet miss the target by less than the floats' error?** Here it may, so that a target
+  that's met exactly never costs a robot. With two equal stations, that leaves a fleet a robot short
+  from about 1.5 million robots on. The alternative is to allow nothing for rounding, and then one
+  robot may be said to miss a lone station's capacity.
 
 ## Rules that must always hold
 1. I'm told to buy the smallest fleet whose computed throughput meets my target: never one that
@@ -20,8 +27,8 @@
 5. Memory grows with the largest fleet, and not with the fleet times the stations.
 
 ## Other rules
-- The target is rounded to nine decimal places as the throughput is, so that the floats' rounding
-  doesn't cost a robot when a target is met exactly. It's compared with the capacity unrounded.
+- The target is never rounded, and nor are the stations' numbers before they're multiplied. So 45
+  seconds and 0.666666666666667 visits don't allow 120 orders an hour.
 - A float holds about 19 digits, so any digits that a figure has beyond those mean nothing.
 - Of equally busy stations, the first in the list is named.
 - A number is digits with an optional decimal point, of any length, with no sign or exponent. The

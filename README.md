@@ -52,8 +52,9 @@ between stations takes no time,** so a real floor needs more robots to cover tha
 Buzen's method (src/buzen.stet) totals the weights of all placements of the robots, one station at a
 time. The example's total overflows a hardware float at about 200 robots, so the recurrence runs in
 software floats with a 64-bit significand and a 64-bit exponent (src/softfloat.stet). The figures are
-exact fractions of those totals. They're rounded to nine decimal places to be compared with the
-target, and are printed rounded down to three.
+exact fractions of those totals. The throughput is raised by the most that the floats' rounding can
+have taken from it, and is then compared with the target as it was typed. Figures are printed
+rounded down to three places, and the two for waiting are first rounded to nine.
 
 Besides the list of stations, a run takes 16 bytes for each fleet size. A million sizes took 15 MB
 and 2 seconds with 4 stations, and 16 MB and 11 seconds with 1,000.
@@ -70,7 +71,7 @@ and 2 seconds with 4 stations, and 16 MB and 11 seconds with 1,000.
 
 | Figure | Is off by at most | With 1,000 stations and 100,000 robots |
 |-|-|-|
-| Orders an hour | 2e of itself, or of the exact figure if that's larger | 4 parts in 10^14 |
+| Orders an hour | 4e of itself, and it's never too low | 7 parts in 10^14 |
 | Wait | 8e of an order's whole time, with its service | 2 parts in 10^13 |
 | Robots in line | 16e of the fleet | 3 parts in 10^13 |
 
@@ -82,8 +83,9 @@ proportion to its weight.
 - Given the stations as they were read, a target is refused exactly when it would give some station
   more than an hour's work in an hour. The station that's blamed is overloaded, and none is busier.
 - The fleet that's chosen is the smallest whose computed throughput meets the target, and none is
-  chosen only if none up to `--max-fleet` does. A computed throughput that reaches the target always
-  counts as meeting it, and one that's short by over a billionth of an order an hour never does.
+  chosen only if none up to `--max-fleet` does.
+- Rounding never costs a robot: if a fleet's exact throughput meets the target, that fleet or a
+  smaller one is chosen. A smaller one can miss the target only by the 4e above.
 
 **Memory.** The recurrence keeps one total for each fleet size, and adding a station to them
 allocates nothing.

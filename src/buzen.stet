@@ -17,10 +17,10 @@ pub const seconds_per_hour = Fraction.whole(3600)
 pub type Fleet = Int where 1 <= it < 1 << 48
 
 // G(n), for each n from 0 to the largest fleet. `exact` is the warehouse that they were made from.
-pub type Totals { by_fleet: List<Float>, pub readonly exact: ProofOnly<Model> }
+pub type Totals { by_fleet: List<Float>, station_count: Size, pub readonly exact: ProofOnly<Model> }
   claim @by_fleet.size > 1, are_totals_of(@by_fleet, @exact)
   claim every total in @by_fleet { total.value().numerator > 0 }
-  claim @exact.has_work(), @exact.demands.size <= Size.max_items()
+  claim @exact.has_work(), @exact.demands.size == @station_count
 
 spec fn are_totals_of(by_fleet: [Float], exact: Model) -> Bool {
   every fleet in 0..by_fleet.size { is_total_of(by_fleet[fleet], exact, fleet) }
@@ -61,7 +61,7 @@ pub fn Totals.new(demands: [Fraction], largest_fleet: Fleet) -> Totals {
 
   proof model_has_work(demands)
   proof no_total_is_zero(by_fleet, exact)
-  Totals { by_fleet, exact: proof_only(exact) }
+  Totals { by_fleet, station_count: demands.size, exact: proof_only(exact) }
 }
 
 // Whether `after` is before + demand * one_fewer, with both operations rounded to nearest.
@@ -98,11 +98,31 @@ fn add_station(edit by_fleet: [Float], demand: Float) {
 
 pub fn Totals.largest_fleet(self) -> Fleet { @by_fleet.size - 1 }
 
+// Adds back the most that rounding can have taken away, so that a throughput of exactly 96 doesn't
+// come out as 95.999…, and miss a target of 96.
 pub fn Totals.orders_per_hour(self, fleet: Fleet) -> Fraction {
   require fleet <= @largest_fleet()
-  claim result.value().is_within(2 * roundings(@exact, fleet), @exact.orders_per_hour(fleet))
+  claim @exact.orders_per_hour(fleet).is_at_most(result.value())
+  claim result.value().is_within(4 * roundings(@exact, fleet), @exact.orders_per_hour(fleet))
 
-  seconds_per_hour.div(@seconds_between_orders(fleet))
+  estimate = seconds_per_hour.div(@seconds_between_orders(fleet))
+  factor = headroom(@station_count + 3 * fleet)
+  proof headroom_covers_the_error(
+    estimate.value(),
+    roundings(@exact, fleet),
+    @exact.orders_per_hour(fleet),
+    factor.value(),
+  )
+  estimate.mul(factor)
+}
+
+// A ratio of two totals loses at most one part in 2^63 for each rounding of one of them. Returns
+// the factor that makes up for that.
+fn headroom(rounding_count: Int) -> Fraction {
+  require rounding_count >= 0
+
+  parts: u64 = 0x8000_0000_0000_0000
+  Fraction.whole(parts).div(Fraction.whole(parts - u64(rounding_count)))
 }
 
 // Returns how long an average order spends in lines, which is how much longer it takes than it
@@ -170,13 +190,4 @@ fn Totals.seconds_between_orders(self, fleet: Fleet) -> Fraction {
   pace = @by_fleet[fleet].ratio(@by_fleet[fleet - 1])
   proof pace_is_accurate(self, fleet, pace.value())
   pace
-}
-
-// Rounds a figure to nine decimal places. The floats' rounding disturbs the digits after those, and
-// could make a throughput of exactly 96 come out as 95.999…
-pub fn without_noise(figure: Fraction) -> Fraction {
-  claim result.denominator.value() == 1_000_000_000
-  claim figure.rounds_to(1_000_000_000, result.numerator.value())
-
-  figure.rounded(9)
 }

@@ -38,7 +38,7 @@ test "the figures are those of every placement, counted one by one" (
 
   totals = Totals(demands.map(demand => quotient(demand, 1)), 6)
   expect is_same(totals.by_fleet[fleet].ratio(softfloat.one), quotient(all_weight, 1))
-  expect is_same(totals.orders_per_hour(fleet), quotient(3600 * last_is_busy, all_weight * last))
+  expect is_same(totals.seconds_between_orders(fleet), quotient(all_weight * last, last_is_busy))
   expect is_same(totals.robots_in_line(fleet), quotient(in_line, all_weight))
   expect is_same(totals.wait_seconds(fleet), quotient(in_line * last, last_is_busy))
 }
@@ -48,7 +48,8 @@ test "totals far outside a hardware float's range keep their accuracy" {
   demand = number(each("900.1", "0.007"))
   totals = Totals(List.filled(21, demand), 4980)
   expected = number("3600").div(demand).mul(number("0.996"))
-  expect is_same(totals.orders_per_hour(4980).rounded(9), expected.rounded(9))
+  estimate = number("3600").div(totals.seconds_between_orders(4980))
+  expect is_same(estimate.rounded(9), expected.rounded(9))
   expect is_same(totals.wait_seconds(4980).rounded(9), demand.mul(number("4979")))
 
   total = totals.by_fleet[4980].ratio(softfloat.one)

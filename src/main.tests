@@ -1,5 +1,6 @@
 // These tests run the real main on a simulated machine.
 import server/scenarios { CommandResult, run_command }
+import ./helpers { number }
 
 const header = "station,service_seconds,visits_per_order\n"
 
@@ -53,6 +54,18 @@ test "a whole figure isn't printed as just under itself" with scenarios {
     lines = run_command("- -t 125 -n 40", input: "{header}pack,28.8,1").stdout
     expect lines.lines()[1..=40].all(line => line.words().get(1) == "125.000")
     expect lines.lines()[1..=40].all(line => line.ends_with(".000"))
+  })
+}
+
+// From 62 robots on, the throughput is within half a billionth of 120.
+test "the recommended fleet is the first whose row shows the target" with scenarios {
+  with_tool(() => {
+    for target in ["72", "94.736", "94.737", "119.999", "120"] {
+      lines = run_command("in -t {target} -n 100").stdout.lines().map(line => "{line}")
+      rates = lines[1..=100].map(line => number(line.words().get(1) else panic("it has a rate")))
+      first = rates.find_where(rate => not number(target).exceeds(rate)) else panic("it's met")
+      expect lines[102].starts_with("Recommended fleet: {first + 1} robot")
+    }
   })
 }
 

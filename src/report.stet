@@ -24,8 +24,8 @@ fn row(totals: Totals, fleet: Fleet) -> List<Text> {
   [
     "{fleet}",
     figure(totals.orders_per_hour(fleet)),
-    figure(totals.wait_seconds(fleet)),
-    figure(totals.robots_in_line(fleet)),
+    figure(without_noise(totals.wait_seconds(fleet))),
+    figure(without_noise(totals.robots_in_line(fleet))),
   ]
 }
 
@@ -40,18 +40,17 @@ pub fn shortfall(totals: Totals) -> Text {
 }
 
 pub fn beyond_capacity(busiest: Station) -> Text {
-  // The capacity is exact, and rounding it up could make it seem to allow the target.
-  capacity = sizing.capacity(busiest).truncated_text(printed_places)
   "no fleet can meet the target: the busiest station, \"{busiest.name}\", "
-    + "has a capacity of {capacity} orders an hour"
+    + "has a capacity of {rate(sizing.capacity(busiest))}"
 }
 
 fn rate(orders_per_hour: Fraction) -> Text { "{figure(orders_per_hour)} orders an hour" }
 
-// Rounds down, so that a fleet never seems to meet a target that it misses.
-fn figure(computed: Fraction) -> Text {
-  buzen.without_noise(computed).truncated_text(printed_places)
-}
+// Rounds down, so that a fleet or a station never seems to meet a target that it misses.
+fn figure(number: Fraction) -> Text { number.truncated_text(printed_places) }
+
+// The floats' rounding could make a wait of exactly 96 come out as 95.999…
+fn without_noise(waiting: Fraction) -> Fraction { waiting.rounded(9) }
 
 fn aligned(cells: [Text], widths: [Int]) -> Text {
   require cells.size == widths.size

@@ -1,10 +1,10 @@
 // Decides whether a target can be met, and by how many robots. Rates are in orders an hour.
-import big { Nat }
 import ./buzen { Fleet, Totals }
 import ./fraction { Fraction }
+import ./rational
 import ./stations { Station, Stations }
 
-part proofs/capacity, proofs/target
+part proofs/capacity
 
 pub data BeyondCapacity { busiest: Station }
 
@@ -78,17 +78,16 @@ fn busiest_station(warehouse: Stations) -> Station {
 // Returns none if even the largest fleet falls short.
 pub fn smallest_fleet(totals: Totals, target: Fraction) -> Fleet? {
   claim if result is some(chosen) {
-    chosen <= totals.largest_fleet() and meets_target(totals.orders_per_hour(chosen), target)
+    chosen <= totals.largest_fleet() and not target.is_above(totals.orders_per_hour(chosen))
   }
 
   claim every fleet in 1..=totals.largest_fleet() {
-    if meets_target(totals.orders_per_hour(fleet), target) {
+    if not target.is_above(totals.orders_per_hour(fleet)) {
       result is some(chosen) and chosen <= fleet
     }
   }
 
-  // The chosen fleet never falls short, and the floats' rounding never costs the planner a robot.
-  claim if result is some(chosen) { not target.is_above(totals.orders_per_hour(chosen)) }
+  // The floats' rounding never costs the planner a robot.
   claim every fleet in 1..=totals.largest_fleet() {
     if target.value().is_at_most(totals.exact.orders_per_hour(fleet)) {
       result is some(chosen) and chosen <= fleet
@@ -98,25 +97,18 @@ pub fn smallest_fleet(totals: Totals, target: Fraction) -> Fleet? {
   // A binary search would rely on the computed throughput never falling, and rounding can break
   // that.
   for fleet in 1..=totals.largest_fleet() {
-    if meets_target(totals.orders_per_hour(fleet), target) { return fleet }
+    invariant every smaller in 1..fleet {
+      not target.value().is_at_most(totals.exact.orders_per_hour(smaller))
+    }
+
+    throughput = totals.orders_per_hour(fleet)
+    if not target.exceeds(throughput) { return fleet }
+    proof rational.at_most_is_transitive(
+      target.value(),
+      totals.exact.orders_per_hour(fleet),
+      throughput.value(),
+    )
   }
 
   none
-}
-
-spec fn is_short_by_over_a_billionth(throughput: Fraction, target: Fraction) -> Bool {
-  shortfall = target.numerator.value() * throughput.denominator.value()
-    - throughput.numerator.value() * target.denominator.value()
-  shortfall * 1_000_000_000 > target.denominator.value() * throughput.denominator.value()
-}
-
-fn meets_target(throughput: Fraction, target: Fraction) -> Bool {
-  // Rounding never costs the planner a robot, or hides a shortfall that could be noticed.
-  claim if not target.is_above(throughput) { result }
-  claim if is_short_by_over_a_billionth(throughput, target) { not result }
-
-  wanted = buzen.without_noise(target)
-  reached = buzen.without_noise(throughput)
-  proof rounding_keeps_order(target, wanted.numerator, throughput, reached.numerator)
-  not wanted.exceeds(reached)
 }

@@ -58,11 +58,11 @@ test "the largest fleet is tried, and none beyond it" {
   expect fleet_for(["30", "30"], "118.82") is none
 }
 
-test "a target at the capacity is met once the gap rounds away" {
+test "a target at the capacity is met once the gap is within the floats' error" {
   expect fleet_for(["28.8"], "125") == 1
 
-  // The gap is about 40 * (2/3)^n, which first falls under half a billionth at 62.
-  expect fleet_for(["20", "30"], "120") == 62
+  // The gap is about (2/3)^n / 3 of the capacity, and first falls under (2 + 3n) / 2^63 at 92.
+  expect fleet_for(["20", "30"], "120") == 92
 }
 
 fn station(name: Str, service_seconds: Str, visits_per_order: Str) -> Station {

@@ -24,7 +24,12 @@ def mean_value_analysis(demands, largest_fleet):
 
 
 def figure(number):
-    return str(number.quantize(Decimal("1e-9")).quantize(Decimal("1e-3"), ROUND_DOWN))
+    return str(number.quantize(Decimal("1e-3"), ROUND_DOWN))
+
+
+def printed_row(fleet, throughput, *waiting):
+    """Only the noise of these 60 digits is taken from the throughput, so it's never rounded up."""
+    return [str(fleet), figure(round(throughput, 40)), *(figure(round(w, 9)) for w in waiting)]
 
 
 def check(rng, station_count, largest_fleet):
@@ -49,7 +54,7 @@ def check(rng, station_count, largest_fleet):
     rows = list(enumerate(mean_value_analysis(demands, largest_fleet), start=1))
     table, _, verdict = run.stdout.partition("\n\n")
     printed = [line.split() for line in table.splitlines()[1:]]
-    assert printed == [[str(fleet), *map(figure, row)] for fleet, row in rows], case
+    assert printed == [printed_row(fleet, *row) for fleet, row in rows], case
 
     enough = [fleet for fleet, (throughput, _, _) in rows if throughput >= target]
     if enough:

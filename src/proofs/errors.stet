@@ -212,3 +212,7 @@ proof fn losses_add_up(a: Int, j: Int, b: Int, k: Int, c: Int) {
   require (a - b) * (1 << 64) <= j * a, (b - c) * (1 << 64) <= k * b
   claim (a - c) * (1 << 64) <= (j + k) * a
 }
+
+pub proof fn at_most_is_transitive(a: Rational, b: Rational, c: Rational) {
+  claim if a.is_at_most(b) and b.is_at_most(c) { a.is_at_most(c) }
+}

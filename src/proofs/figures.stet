@@ -28,6 +28,15 @@ proof fn pace_is_accurate(totals: Totals, fleet: Int, pace: Rational) {
   rational.errors_add_up(pace, error, exact_pace, 3, exact.seconds_between_orders(fleet))
 }
 
+proof fn headroom_covers_the_error(estimate: Rational, k: Int, exact: Rational, factor: Rational) {
+  require 0 <= k < 1 << 63, estimate.is_within(2 * k, exact)
+  require factor == Rational { numerator: 1 << 63, denominator: (1 << 63) - k }
+  claim exact.is_at_most(estimate.times(factor))
+  claim estimate.times(factor).is_within(4 * k, exact)
+
+  rational.errors_add_up(estimate.times(factor), 2 * k, estimate, 2 * k, exact)
+}
+
 proof fn wait_is_accurate(
   exact: Model,
   fleet: Int,
