@@ -28,6 +28,14 @@ test "a blank row is ignored, wherever it is and however many cells it has" {
   expect problem("{blank}\n{header}{blank}\n,1,1") == "line 4: the station has no name"
 }
 
+// Text that's pasted from a web page often has no-break spaces.
+test "any kind of space around a cell is ignored" {
+  space = each(" ", "\t", "\u{a0}", "\u{2009}", "\u{3000}")
+  expect problem("{header}pack,1,1\npack{space},1,1") == "line 3: \"pack\" is listed twice"
+  expect problem("{header}{space},1,1") == "line 2: the station has no name"
+  expect problem("{space}{header}pack,{space}1,1{space}") == "accepted"
+}
+
 test "a column can't be repeated, unless it has no name" {
   expect parse("station,service_seconds,visits_per_order, Station\na,1,1,b") fails csv.ParseError {
     line: 1,
