@@ -35,6 +35,7 @@
   target has to be above 0.
 - A service time or a number of visits may be 0, but some station needs both above 0.
 - A station's name can't be blank or repeated.
-- The CSV's columns may be in any order and any case. Other columns, blank rows and spaces around an
-  unquoted cell are ignored.
+- The CSV's columns may be in any order and any case. Other columns, blank rows and spaces around a
+  cell's text are ignored, including no-break ones. A quoted cell can't have spaces outside its
+  quotes.
 - Two columns can't have the same name, and a row that isn't blank needs a cell for each column.

@@ -1,5 +1,6 @@
 // The planner's list of stations, and the CSV that it's read from.
 import csv
+import unicode
 import ./fraction { Fraction }
 
 pub data Station { name: Text, service_seconds: Fraction, visits_per_order: Fraction }
@@ -70,7 +71,7 @@ fn read_header(edit reader: csv.Reader) -> List<Text> {
   }
 
   if not next_filled_row(edit reader) { fail Problem.missing_column(columns[0]) }
-  header = reader.row.map(name => name.trim().lower_ascii())
+  header = reader.row.map(name => unicode.trim(name).lower_ascii())
   named = header.filter(name => not name.is_empty())
   if Set.of(named).size < named.size {
     fail csv.ParseError { line: reader.line, kind: :duplicate_column }
@@ -106,5 +107,5 @@ fn read_cell(reader: csv.Reader, header: [Text], column: Str) -> Text {
   require header.has(column), reader.row.size == header.size
 
   at = header.find(column) else panic("the header has every column")
-  reader.row[at].trim()
+  unicode.trim(reader.row[at])
 }
