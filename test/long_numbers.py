@@ -25,4 +25,7 @@ def check(numbers, position):
     )
 
 
-check("30.…,1", position=0)
+# The long number is in either column, and its station is the busiest or the least busy.
+for numbers in ["30.…,1", "30,1.…", "0.…,1", "1,0.…"]:
+    for position in [0, len(MANY_STATIONS) // 2, len(MANY_STATIONS)]:
+        check(numbers, position)
