@@ -108,5 +108,6 @@ Each of these stops the program, so none can lead to a wrong figure.
 - That the first of equally busy stations is the one named.
 - The whole program's memory. test/memory.py measures it with many robots, many stations and both,
   and allows 16 bytes for each fleet size and 512 for each station, above a fixed amount.
+- That one long number doesn't slow down the work on every station.
 
 To run it all, use `stet prove --thorough` and `stet test --thorough --scripts`, which needs python3.

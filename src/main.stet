@@ -38,7 +38,7 @@ fn complain(exit_code: u8, message: Str) -> u8 {
 
 fn main() -> u8 {
   // Only an exponent that's out of range or over a billion stations can cause a panic. The
-  // recursion is in `big`, which multiplies and divides long numbers by halves.
+  // recursion is by halves, of a long number in `big` and of the list in `busiest_station`.
   claim never panics except [
     softfloat.add_exponents,
     softfloat.exponent_gap,

@@ -54,22 +54,21 @@ pub fn capacity(station: Station) -> Fraction {
   buzen.seconds_per_hour.div(station.demand())
 }
 
-// Returns the first of the stations that have the most demand.
-fn busiest_station(warehouse: Stations) -> Station {
-  claim warehouse.has(result), seconds(result) > 0
-  claim every station in warehouse { not is_busier(station, result) }
+// Returns the first of the stations that have the most demand. It compares halves, since a single
+// pass would multiply the leader's numbers, however long they are, once for every other station.
+fn busiest_station(stations: [Station]) -> Station {
+  require stations.size > 0
+  decreases stations.size
+  claim stations.has(result)
+  claim every station in stations { not is_busier(station, result) }
 
-  var busiest = warehouse[0]
-  for at, station in warehouse {
-    invariant every earlier in warehouse[..at] { not is_busier(earlier, busiest) }
-
-    prove every earlier in warehouse[..at] {
-      if is_busier(station, busiest) { not is_busier(earlier, station) }
-    } by {
-      busier_is_transitive(earlier, station, busiest)
-    }
-
-    if station.demand().exceeds(busiest.demand()) { busiest = station }
+  if stations.size == 1 { return stations[0] }
+  half = stations.size / 2
+  (first, second) = (busiest_station(stations[..half]), busiest_station(stations[half..]))
+  busiest = if second.demand().exceeds(first.demand()) { second } else { first }
+  prove every station in stations { not is_busier(station, busiest) } by {
+    no_busier_is_transitive(station, first, busiest)
+    no_busier_is_transitive(station, second, busiest)
   }
 
   busiest

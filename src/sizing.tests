@@ -93,6 +93,15 @@ test "the first of equally busy stations is named" {
   expect blamed([station("b", "0.1", "3"), station("a", "0.3", "1")], "12001") == "b"
 }
 
+type Seconds = Int where 0 <= it <= 3
+
+test "the first of the busiest is named, wherever it is in the list" (others: List<Seconds>) {
+  demands = others.map(demand => Int(demand)) + [1]
+  listed = List.filled_by(demands.size, at => station("{at}", "{demands[at]}", "1"))
+  first = demands.find_where(demand => demands.all(other => other <= demand)) else panic("one is")
+  expect blamed(listed, "3601") == "{first}"
+}
+
 test "the capacity itself is accepted, and the least bit more is refused" {
   warehouse: Stations = [station("scan", "0.1", "3")]
   expect blamed(warehouse, "12000") is none
