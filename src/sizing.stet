@@ -60,6 +60,7 @@ fn busiest_station(stations: [Station]) -> Station {
   require stations.size > 0
   decreases stations.size
   claim stations.has(result)
+  claim if stations.any(station => seconds(station) > 0) { seconds(result) > 0 }
   claim every station in stations { not is_busier(station, result) }
 
   if stations.size == 1 { return stations[0] }
