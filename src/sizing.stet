@@ -4,8 +4,6 @@ import ./fraction { Fraction }
 import ./rational
 import ./stations { Station, Stations }
 
-part proofs/capacity
-
 pub data BeyondCapacity { busiest: Station }
 
 // For claims, a station gives `seconds(station)` of service to every `orders(station)` orders.
@@ -40,6 +38,8 @@ pub fn check_capacity(warehouse: Stations, target: Fraction) {
   }
 
   busiest = busiest_station(warehouse)
+
+  // This is why it's enough to check one station.
   prove every station in warehouse {
     if is_overloaded(station, target) { is_overloaded(busiest, target) }
   }
@@ -67,10 +67,7 @@ fn busiest_station(stations: [Station]) -> Station {
   half = stations.size / 2
   (first, second) = (busiest_station(stations[..half]), busiest_station(stations[half..]))
   busiest = if second.demand().exceeds(first.demand()) { second } else { first }
-  prove every station in stations { not is_busier(station, busiest) } by {
-    no_busier_is_transitive(station, first, busiest)
-    no_busier_is_transitive(station, second, busiest)
-  }
+  prove every station in stations { not is_busier(station, busiest) }
 
   busiest
 }
