@@ -46,6 +46,13 @@ fn main() -> u8 {
     "deep recursion",
   ]
 
+  // Both verdicts are about the target as it was typed, with nothing rounded on the way.
+  claim before sizing.check_capacity(_, judged) {
+    any cli.read<Options>(_, _, _, _, _) returned typed { Fraction.parse(typed.target) == judged }
+  }
+
+  claim before sizing.smallest_fleet(_, judged) { sizing.check_capacity(target: judged) returned _ }
+
   options = cli.read<Options>(program_name) catch e { return cli.report(e) }
   target = parse_target(options.target) else return cli.report(
     cli.invalid(program_name, "--target has to be a number above 0, such as 90.5")

@@ -69,6 +69,25 @@ test "the recommended fleet is the first whose row shows the target" with scenar
   })
 }
 
+test "a target that one robot misses by under a billionth takes two" with scenarios {
+  with_tool(() => {
+    expect run_command("in --target 72.0000000004 --max-fleet 3") == CommandResult {
+      stdout: "{three_rows}\nRecommended fleet: 2 robots, for 94.736 orders an hour.\n",
+    }
+  })
+}
+
+type Zeros = Int where 0 <= it <= 60
+
+test "a target's last digit counts, however far along it is" (zeros: Zeros) with scenarios {
+  with_tool(() => {
+    tiny = ".{"0".repeat(zeros)}1"
+    expect run_command("in -t 0{tiny} -n 3") == run_command("in -t 1 -n 3")
+    expect run_command("in -t 120{tiny}") == run_command("in -t 121")
+    expect run_command("in -t 119.999{"9".repeat(zeros)} -n 3") == run_command("in -t 119 -n 3")
+  })
+}
+
 test "no fleet is recommended if they all fall short" with scenarios {
   with_tool(() => {
     message = "no fleet up to 3 meets the target: the largest finishes 105.230 orders an hour. "
