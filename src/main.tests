@@ -97,6 +97,36 @@ test "no fleet is recommended if they all fall short" with scenarios {
   })
 }
 
+// From 4 robots on, the throughput is within a thousandth of 120, and from 8 within a billionth.
+test "a throughput just under 120 is printed as 119.999, wherever it appears" with scenarios {
+  with_tool(() => {
+    input = "{header}pack,30,1\nscan,1,1\n"
+    eight_rows = """
+      robots  orders/hour  wait/order (s)  robots in line
+           1      116.129           0.000           0.000
+           2      119.871          29.064           0.967
+           3      119.995          59.003           1.966
+           4      119.999          89.000           2.966
+           5      119.999         119.000           3.966
+           6      119.999         149.000           4.966
+           7      119.999         179.000           5.966
+           8      119.999         209.000           6.966
+
+      """
+    expect run_command("- --target 119.9999999999 --max-fleet 10", input: input) == CommandResult {
+      stdout: eight_rows
+        + "     9      119.999         239.000           7.966\n"
+        + "    10      119.999         269.000           8.966\n"
+        + "\nRecommended fleet: 9 robots, for 119.999 orders an hour.\n",
+    }
+
+    message = "no fleet up to 8 meets the target: the largest finishes 119.999 orders an hour. "
+      + "Try a larger --max-fleet"
+    expect run_command("- --target 119.9999999999 --max-fleet 8", input: input)
+      == CommandResult { ..complaint(1, message), stdout: eight_rows }
+  })
+}
+
 test "a target beyond capacity is refused, with the station's name and no table" with scenarios {
   with_tool(() => {
     message = "no fleet can meet the target: the busiest station, \"pack\", "

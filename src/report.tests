@@ -25,3 +25,30 @@ test "a refusal states the highest target of three places that's allowed" (
   expect stated_capacity(number(on + "0".repeat(places - 4) + "1")) == on
   expect stated_capacity(number(below + "9".repeat(places - 3))) == below
 }
+
+type SmallFleet = Int where 1 <= it <= 20
+
+// Returns the fleet's throughput as the table, the recommendation and the shortfall each give it.
+fn stated_throughputs(totals: Totals, fleet: Fleet) -> List<Text> {
+  sentences = [recommendation(totals, fleet), shortfall(totals)]
+  [row(totals, fleet)[1]] + sentences.map(sentence => {
+    (start, _) = sentence.cut_text(" orders an hour")
+    "{start.words().last() else panic("it's stated")}"
+  })
+}
+
+test "a throughput is stated as the highest target of three places that the fleet meets" (
+  thousandths: Thousandths,
+  fleet: SmallFleet,
+) {
+  for nines in 0..=30 {
+    exact = number(decimal(thousandths) + "9".repeat(nines))
+
+    // Two equal stations reach n / (n + 1) of their capacity.
+    demand = number("{3600 * fleet}").div(number("{fleet + 1}")).div(exact)
+    totals = Totals([demand, demand], fleet)
+    is_missed = number(decimal(thousandths + 1)).exceeds(totals.orders_per_hour(fleet))
+    expected = decimal(if is_missed { thousandths } else { thousandths + 1 })
+    expect stated_throughputs(totals, fleet) == List.filled(3, expected)
+  }
+}
