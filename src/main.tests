@@ -132,6 +132,49 @@ test "a target beyond capacity is refused, with the station's name and no table"
     message = "no fleet can meet the target: the busiest station, \"pack\", "
       + "has a capacity of 120.000 orders an hour"
     expect run_command("in -t 120.001") == complaint(3, message)
+    expect run_command("in -t 120.000000000000000000000001") == complaint(3, message)
+  })
+}
+
+fn never_reached(busiest: Str, capacity: Str) -> CommandResult {
+  message = "no fleet can meet the target: the busiest station, \"{busiest}\", "
+    + "has a capacity of {capacity} orders an hour, which a fleet can approach but never reach. "
+    + "Try a lower --target"
+  complaint(3, message)
+}
+
+test "a target at the capacity is refused if another station is working" with scenarios {
+  with_tool(() => {
+    example = "{header}picking,8,3\npacking east,50,0.6\npacking west,55,0.4\ncharger,300,0.02\n"
+    expect run_command("- --target 120 --max-fleet 1000", input: example)
+      == never_reached("packing east", "120.000")
+
+    tied = "{header}gate,2,1\nleft,15,2\nright,100,0.3\n"
+    expect run_command("- --target 120.000", input: tied) == never_reached("left", "120.000")
+
+    barely_working = "{header}blink,0.000000000000000000000001,1\npack,28.8,1\n"
+    expect run_command("- --target 125 --max-fleet 3", input: barely_working)
+      == never_reached("pack", "125.000")
+
+    // The capacity is still rounded down, though the target has more places.
+    expect run_command("- -t 0.3662109375", input: "{header}age,9830.4,1\npack,30,1\n")
+      == never_reached("age", "0.366")
+  })
+}
+
+test "one robot reaches the capacity of the only working station" with scenarios {
+  with_tool(() => {
+    input = "{header}closed,900,0\npack,28.8,1\ngate,0,5\n"
+    stdout = """
+      robots  orders/hour  wait/order (s)  robots in line
+           1      125.000           0.000           0.000
+           2      125.000          28.800           1.000
+           3      125.000          57.600           2.000
+
+      Recommended fleet: 1 robot, for 125.000 orders an hour.
+
+      """
+    expect run_command("- --target 125 --max-fleet 3", input: input) == CommandResult { stdout }
   })
 }
 
