@@ -162,6 +162,38 @@ test "a target at the capacity is refused if another station is working" with sc
   })
 }
 
+// Every product of two of these is 0 or divides 3600, so a capacity can be typed exactly.
+type Amount = Int where 0 <= it <= 3
+type Amounts = List<(Amount, Amount)> where it.size <= 4
+
+test "a target is refused exactly when no fleet could meet it" (
+  earlier: Amounts,
+  later: Amounts,
+  zeros: Zeros,
+) with scenarios {
+  rows = earlier + [(1, 2)] + later
+  input = header + List.filled_by(rows.size, at => "s{at},{rows[at].0},{rows[at].1}\n").join("")
+  demands = rows.map(((seconds, visits)) => seconds * visits)
+  first = demands.find_where(demand => demands.all(other => other <= demand)) else panic("one is")
+  capacity = 3600 / demands[first]
+  with_tool(() => {
+    at_capacity = run_command("- -t {capacity}.{"0".repeat(zeros)} -n 2", input: input)
+    if rows.count(((seconds, visits)) => seconds > 0 and visits > 0) == 1 {
+      expect at_capacity.exit_code == 0 and at_capacity.stdout.contains("fleet: 1 robot,")
+    } else {
+      expect at_capacity == never_reached("s{first}", "{capacity}.000")
+    }
+
+    above = run_command("- -t {capacity}.{"0".repeat(zeros)}1 -n 2", input: input)
+    expect above.exit_code == 3
+      and above.stderr.ends_with("\"s{first}\", has a capacity of {capacity}.000 orders an hour\n")
+
+    below = run_command("- -t {capacity - 1}.999{"9".repeat(zeros)} -n 2", input: input)
+    expect below == run_command("- -t {capacity - 1} -n 2", input: input)
+      and below.stdout.starts_with("robots")
+  })
+}
+
 test "one robot reaches the capacity of the only working station" with scenarios {
   with_tool(() => {
     input = "{header}closed,900,0\npack,28.8,1\ngate,0,5\n"

@@ -60,6 +60,11 @@ pub spec fn Model.orders_per_hour(self, robots: Int) -> Rational {
   Rational.whole(3600).over(@seconds_between_orders(robots))
 }
 
+// Whether a fleet of some size, however large, finishes this many orders an hour.
+pub spec fn Model.can_meet(self, target: Rational) -> Bool {
+  @has_work() and any robots: Int { robots >= 1 and target.is_at_most(@orders_per_hour(robots)) }
+}
+
 // G(robots) / G(robots - 1).
 pub spec fn Model.seconds_between_orders(self, robots: Int) -> Rational {
   require @has_work(), robots >= 1

@@ -1,6 +1,7 @@
 // Decides whether a target can be met, and by how many robots. Rates are in orders an hour.
 import ./buzen { Fleet, Totals }
 import ./fraction { Fraction }
+import ./model { Model }
 import ./rational
 import ./stations { Station, Stations }
 
@@ -30,6 +31,9 @@ spec fn is_overloaded(station: Station, target: Fraction) -> Bool {
 
 // Fails if no fleet could meet the target, because a station would have too much work.
 pub fn check_capacity(warehouse: Stations, target: Fraction) {
+  // No target is refused that some fleet could meet, and none is accepted that no fleet could.
+  claim succeeds == Model.of(warehouse.map(station => station.demand())).can_meet(target.value())
+
   claim fails == any station in warehouse { is_overloaded(station, target) }
   claim if fails BeyondCapacity(refusal) {
     warehouse.has(refusal.busiest)
