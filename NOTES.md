@@ -1,34 +1,27 @@
 # Notes
 
 ## Open questions about the spec
-- **Does driving take time?** The spec lists only stations, so it takes none here. A real floor will
-  need more robots than are recommended. Listing an aisle as a station makes robots queue for it.
-- **Can a station serve several robots at once?** Not here. Two benches are two stations, each with
-  its own line and its share of the visits.
-- **What about a target equal to the capacity?** It isn't beyond it, so it isn't refused. With two
-  working stations or more, the exact throughput only approaches the capacity, but the computed one
-  meets it once the gap is within the floats' error. Stations of 20 and 30 seconds get 92 robots for
-  120 an hour, though 27 robots finish 119.999. If two stations tie for busiest, no practical fleet
-  meets it, and the advice to try a larger `--max-fleet` doesn't help. The alternative is to refuse
-  such a target.
-- **May a fleet miss the target by less than the floats' error?** Here it may, so that a target
-  that's met exactly never costs a robot. With two equal stations, that leaves a fleet a robot short
-  from about 1.5 million robots on. The alternative is to allow nothing for rounding, and then one
-  robot may be said to miss a lone station's capacity.
+None.
 
 ## Rules that must always hold
-1. I'm told to buy the smallest fleet whose computed throughput meets my target: never one that
-   falls short, and never a robot more.
-2. A target beyond the busiest station's capacity is refused, and that station is named. No other
-   target is called beyond capacity.
-3. Every addition and multiplication rounds to the nearest representable value.
-4. The throughput and waiting that I read are those of all possible placements of my robots,
+1. A target is refused for capacity exactly when no fleet of any size could meet it with no
+   rounding, and the busiest station is named.
+2. For any other target, I'm told to buy the smallest fleet, up to `--max-fleet`, whose computed
+   throughput meets the target as I typed it: never one that falls short, and never a robot more.
+3. Rounding never costs me a robot. In return, a fleet may miss a target below capacity by less than
+   the floats' error, which is the limit of 4e in README.md.
+4. Every addition and multiplication rounds to the nearest representable value.
+5. The throughput and waiting that I read are those of all possible placements of my robots,
    however enormous or tiny their total weight.
-5. Memory grows with the largest fleet, and not with the fleet times the stations.
+6. Memory grows with the largest fleet, and not with the fleet times the stations.
 
 ## Other rules
 - The target is never rounded, and nor are the stations' numbers before they're multiplied. So 45
   seconds and 0.666666666666667 visits don't allow 120 orders an hour.
+- A target at the capacity is refused whatever `--max-fleet` is, if a second station has any work,
+  however little. Only that refusal says that a fleet can approach the capacity but never reach it.
+- The table shows the computed throughput, so a large fleet's row may show a capacity that's refused
+  as a target.
 - A float holds about 19 digits, so any digits that a figure has beyond those mean nothing.
 - Of equally busy stations, the first in the list is named.
 - A number is digits with an optional decimal point, of any length, with no sign or exponent. The

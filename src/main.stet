@@ -13,7 +13,7 @@ const program_name = "fleet-sizer"
 
 const exit_fleet_too_small: u8 = 1
 const exit_bad_input: u8 = 2
-const exit_beyond_capacity: u8 = 3
+const exit_out_of_reach: u8 = 3
 const exit_output_lost: u8 = 101  // The runtime uses the same code for a print that's lost.
 
 // Finds how many warehouse robots are worth buying.
@@ -63,7 +63,7 @@ fn main() -> u8 {
   }
 
   sizing.check_capacity(warehouse, target) catch refusal {
-    return complain(exit_beyond_capacity, report.beyond_capacity(refusal.busiest))
+    return complain(exit_out_of_reach, report.out_of_reach(refusal))
   }
 
   totals = Totals(warehouse.map(station => station.demand()), options.max_fleet)

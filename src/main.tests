@@ -60,7 +60,7 @@ test "a whole figure isn't printed as just under itself" with scenarios {
 // From 62 robots on, the throughput is within half a billionth of 120.
 test "the recommended fleet is the first whose row shows the target" with scenarios {
   with_tool(() => {
-    for target in ["72", "94.736", "94.737", "119.999", "120"] {
+    for target in ["72", "94.736", "94.737", "119.999", "119.{"9".repeat(30)}"] {
       lines = run_command("in -t {target} -n 100").stdout.lines().map(line => "{line}")
       rates = lines[1..=100].map(line => number(line.words().get(1) else panic("it has a rate")))
       first = rates.find_where(rate => not number(target).exceeds(rate)) else panic("it's met")

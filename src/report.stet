@@ -1,8 +1,7 @@
 // The words and figures that the planner reads.
 import ./buzen { Fleet, Totals }
 import ./fraction { Fraction }
-import ./sizing
-import ./stations { Station }
+import ./sizing { OutOfReach }
 
 const printed_places = 3
 const headings: List<Text> = ["robots", "orders/hour", "wait/order (s)", "robots in line"]
@@ -39,9 +38,11 @@ pub fn shortfall(totals: Totals) -> Text {
     + "{rate(totals.orders_per_hour(largest))}. Try a larger --max-fleet"
 }
 
-pub fn beyond_capacity(busiest: Station) -> Text {
-  "no fleet can meet the target: the busiest station, \"{busiest.name}\", "
-    + "has a capacity of {rate(sizing.capacity(busiest))}"
+pub fn out_of_reach(refusal: OutOfReach) -> Text {
+  reason = "no fleet can meet the target: the busiest station, \"{refusal.busiest.name}\", "
+    + "has a capacity of {rate(sizing.capacity(refusal.busiest))}"
+  if refusal.is_beyond_capacity { return reason }
+  "{reason}, which a fleet can approach but never reach. Try a lower --target"
 }
 
 fn rate(orders_per_hour: Fraction) -> Text { "{figure(orders_per_hour)} orders an hour" }

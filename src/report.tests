@@ -1,4 +1,5 @@
 import ./helpers { number }
+import ./stations { Station }
 
 type Thousandths = Int where 2 <= it <= 1_000_000_000
 type Places = Int where 4 <= it <= 30
@@ -10,13 +11,14 @@ fn stated_capacity(capacity: Fraction) -> Text {
     visits_per_order: number("1"),
   }
 
-  (_, some(rest)) = beyond_capacity(busiest).cut_text("capacity of ") else panic("it's stated")
+  message = out_of_reach(OutOfReach { busiest, is_beyond_capacity: true })
+  (_, some(rest)) = message.cut_text("capacity of ") else panic("it's stated")
   rest.trim_suffix(" orders an hour")
 }
 
 fn decimal(thousandths: Int) -> Text { "{thousandths / 1000}.{(thousandths % 1000).zero_pad(3)}" }
 
-test "a refusal states the highest target of three places that's allowed" (
+test "a refusal states the highest target of three places that isn't beyond capacity" (
   thousandths: Thousandths,
   places: Places,
 ) {

@@ -5,7 +5,8 @@ import ./model { Model }
 import ./rational
 import ./stations { Station, Stations }
 
-pub data BeyondCapacity { busiest: Station }
+// The target is either beyond the busiest station's capacity, or exactly at it.
+pub data OutOfReach { busiest: Station, is_beyond_capacity: Bool }
 
 // For claims, a station gives `seconds(station)` of service to every `orders(station)` orders.
 spec fn seconds(station: Station) -> Int {
@@ -29,15 +30,18 @@ spec fn is_overloaded(station: Station, target: Fraction) -> Bool {
   target.numerator.value() * seconds(station) > 3600 * orders(station) * target.denominator.value()
 }
 
-// Fails if no fleet could meet the target, because a station would have too much work.
+// Fails if no fleet could meet the target, because the busiest station can't keep up with it.
 pub fn check_capacity(warehouse: Stations, target: Fraction) {
   // No target is refused that some fleet could meet, and none is accepted that no fleet could.
   claim succeeds == Model.of(warehouse.map(station => station.demand())).can_meet(target.value())
 
-  claim fails == any station in warehouse { is_overloaded(station, target) }
-  claim if fails BeyondCapacity(refusal) {
+  claim if any station in warehouse { is_overloaded(station, target) } {
+    fails OutOfReach { is_beyond_capacity: true, .. }
+  }
+
+  claim if fails OutOfReach(refusal) {
     warehouse.has(refusal.busiest)
-      and is_overloaded(refusal.busiest, target)
+      and refusal.is_beyond_capacity == is_overloaded(refusal.busiest, target)
       and every station in warehouse { not is_busier(station, refusal.busiest) }
   }
 
@@ -48,7 +52,13 @@ pub fn check_capacity(warehouse: Stations, target: Fraction) {
     if is_overloaded(station, target) { is_overloaded(busiest, target) }
   }
 
-  if target.exceeds(capacity(busiest)) { fail BeyondCapacity { busiest } }
+  limit = capacity(busiest)
+  if limit.exceeds(target) { return }
+  if target.exceeds(limit) { fail OutOfReach { busiest, is_beyond_capacity: true } }
+
+  // Even a huge fleet is sometimes all at another working station, which leaves the busiest idle.
+  working_count = warehouse.count(station => not station.demand().is_zero())
+  if working_count > 1 { fail OutOfReach { busiest, is_beyond_capacity: false } }
 }
 
 // Returns the throughput at which the station is never idle.

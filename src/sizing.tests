@@ -58,11 +58,11 @@ test "the largest fleet is tried, and none beyond it" {
   expect fleet_for(["30", "30"], "118.82") is none
 }
 
-test "a target at the capacity is met once the gap is within the floats' error" {
+test "a target is met once the gap is within the floats' error" {
   expect fleet_for(["28.8"], "125") == 1
 
   // The gap is about (2/3)^n / 3 of the capacity, and first falls under (2 + 3n) / 2^63 at 92.
-  expect fleet_for(["20", "30"], "120") == 92
+  expect fleet_for(["20", "30"], "119.{"9".repeat(30)}") == 92
 }
 
 fn station(name: Str, service_seconds: Str, visits_per_order: Str) -> Station {
@@ -102,7 +102,7 @@ test "the first of the busiest is named, wherever it is in the list" (others: Li
   expect blamed(listed, "3601") == "{first}"
 }
 
-test "the capacity itself is accepted, and the least bit more is refused" {
+test "a lone station's capacity is accepted, and the least bit more is refused" {
   warehouse: Stations = [station("scan", "0.1", "3")]
   expect blamed(warehouse, "12000") is none
   expect blamed(warehouse, "12000.000000000000000000000000000001") == "scan"

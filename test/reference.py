@@ -46,9 +46,11 @@ def check(rng, station_count, largest_fleet):
     run = subprocess.run(command, input=listing, capture_output=True, text=True)
     case = f"{command} on\n{listing}"
 
-    if target * max(demands) > 3600:
+    # Two stations or more are working, so the capacity itself is out of reach too.
+    if target * max(demands) >= 3600:
         assert (run.returncode, run.stdout) == (3, ""), case
         assert f'"s{demands.index(max(demands))}"' in run.stderr, case
+        assert ("never reach" in run.stderr) == (target * max(demands) == 3600), case
         return run.returncode
 
     rows = list(enumerate(mean_value_analysis(demands, largest_fleet), start=1))
