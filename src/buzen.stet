@@ -34,15 +34,17 @@ spec fn is_total_of(total: Float, exact: Model, fleet: Int) -> Bool {
 // each robot takes a demand, a product and a sum.
 pub spec fn roundings(exact: Model, fleet: Int) -> Int { exact.demands.size + 3 * fleet }
 
+spec fn model_of(demands: [Fraction]) -> Model { Model.of(demands.map(demand => demand.value())) }
+
 pub fn Totals.new(demands: [Fraction], largest_fleet: Fleet) -> Totals {
   require demands.any(demand => not demand.is_zero())
   claim result.largest_fleet() == largest_fleet
-  claim result.exact == Model.of(demands)
+  claim result.exact == model_of(demands)
 
   // With no stations yet, only an empty fleet can be placed.
   var by_fleet = List.filled(largest_fleet + 1, softfloat.zero)
   by_fleet[0] = softfloat.one
-  spec exact = Model.of(demands)
+  spec exact = model_of(demands)
   proof start_is_exact(by_fleet, exact.first(0))
 
   for station, demand in demands {

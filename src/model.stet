@@ -1,26 +1,23 @@
 // What the figures would be if every placement of the robots were counted, with no rounding. None
 // of this runs. The claims in buzen.stet compare the computed figures with it.
-import ./fraction { Fraction }
 import ./rational { Rational }
 
-part proofs/averages, proofs/crowding, proofs/placements
+part proofs/averages, proofs/capacity, proofs/crowding, proofs/placements
 
 // Each station's demand is a whole number of ticks, so that every weight is whole too.
 pub spec data Model { demands: List<Int>, ticks_per_second: Int }
   where ticks_per_second > 0 and every demand in demands { demand >= 0 }
 
-pub spec fn Model.of(seconds: [Fraction]) -> Model {
+pub spec fn Model.of(seconds: [Rational]) -> Model {
   claim result.demands.size == seconds.size
-  claim every station in 0..seconds.size {
-    result.demand(station).is_same_as(seconds[station].value())
-  }
+  claim every station in 0..seconds.size { result.demand(station).is_same_as(seconds[station]) }
 
   last = seconds.last() else return Model { demands: [], ticks_per_second: 1 }
   others = Model.of(seconds[..seconds.size - 1])
   Model {
-    demands: others.demands.map(demand => demand * last.value().denominator)
-      + [last.value().numerator * others.ticks_per_second],
-    ticks_per_second: others.ticks_per_second * last.value().denominator,
+    demands: others.demands.map(demand => demand * last.denominator)
+      + [last.numerator * others.ticks_per_second],
+    ticks_per_second: others.ticks_per_second * last.denominator,
   }
 }
 
@@ -60,9 +57,18 @@ pub spec fn Model.orders_per_hour(self, robots: Int) -> Rational {
   Rational.whole(3600).over(@seconds_between_orders(robots))
 }
 
+// An `any` over a plain Int would leave out the fleets that don't fit in 64 bits.
+spec data AnyFleet { robots: Int } where robots >= 1
+
 // Whether a fleet of some size, however large, finishes this many orders an hour.
 pub spec fn Model.can_meet(self, target: Rational) -> Bool {
-  @has_work() and any robots: Int { robots >= 1 and target.is_at_most(@orders_per_hour(robots)) }
+  @has_work() and any fleet: AnyFleet { @meets(fleet, target) }
+}
+
+spec fn Model.meets(self, fleet: AnyFleet, target: Rational) -> Bool {
+  require @has_work()
+
+  target.is_at_most(@orders_per_hour(fleet.robots))
 }
 
 // G(robots) / G(robots - 1).

@@ -2,8 +2,10 @@
 import ./buzen { Fleet, Totals }
 import ./fraction { Fraction }
 import ./model { Model }
-import ./rational
+import ./rational { Rational }
 import ./stations { Station, Stations }
+
+part proofs/refusal
 
 // The target is either beyond the busiest station's capacity, or exactly at it.
 pub data OutOfReach { busiest: Station, is_beyond_capacity: Bool }
@@ -21,6 +23,14 @@ spec fn orders(station: Station) -> Int {
   station.service_seconds.denominator.value() * station.visits_per_order.denominator.value()
 }
 
+spec fn demand_of(station: Station) -> Rational {
+  Rational { numerator: seconds(station), denominator: orders(station) }
+}
+
+spec fn model_of(warehouse: [Station]) -> Model {
+  Model.of(warehouse.map(station => demand_of(station)))
+}
+
 spec fn is_busier(a: Station, b: Station) -> Bool {
   seconds(a) * orders(b) > seconds(b) * orders(a)
 }
@@ -33,7 +43,7 @@ spec fn is_overloaded(station: Station, target: Fraction) -> Bool {
 // Fails if no fleet could meet the target, because the busiest station can't keep up with it.
 pub fn check_capacity(warehouse: Stations, target: Fraction) {
   // No target is refused that some fleet could meet, and none is accepted that no fleet could.
-  claim succeeds == Model.of(warehouse.map(station => station.demand())).can_meet(target.value())
+  claim succeeds == model_of(warehouse).can_meet(target.value())
 
   claim if any station in warehouse { is_overloaded(station, target) } {
     fails OutOfReach { is_beyond_capacity: true, .. }
@@ -51,6 +61,8 @@ pub fn check_capacity(warehouse: Stations, target: Fraction) {
   prove every station in warehouse {
     if is_overloaded(station, target) { is_overloaded(busiest, target) }
   }
+
+  proof busiest_decides(warehouse, busiest, target.value())
 
   limit = capacity(busiest)
   if limit.exceeds(target) { return }

@@ -123,7 +123,7 @@ proof fn error_of_step(
 
 proof fn model_has_work(demands: [Fraction]) {
   require any demand in demands { demand.value().numerator > 0 }
-  claim Model.of(demands).has_work()
+  claim model_of(demands).has_work()
 }
 
 proof fn no_total_is_zero(by_fleet: [Float], exact: Model) {
