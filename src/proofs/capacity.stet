@@ -12,23 +12,18 @@ pub proof fn capacity_decides(exact: Model, busiest: Int, target: Rational) {
   claim exact.can_meet(target)
     == (not capacity.is_at_most(target) or (is_alone and target.is_at_most(capacity)))
 
-  lone_station_has_all_work(exact.demands, busiest)
   if not capacity.is_at_most(target) {
     large_fleet_meets(exact, busiest, target)
   } else if is_alone and target.is_at_most(capacity) {
     lone_robot_only_takes_service(exact)
+
+    // One robot keeps a lone station busy.
     prove exact.meets(AnyFleet { robots: 1 }, target)
   } else {
     prove every fleet: AnyFleet { not exact.meets(fleet, target) } by {
       fleet_misses(exact, busiest, target, fleet.robots)
     }
   }
-}
-
-proof fn lone_station_has_all_work(demands: [Int], station: Int) {
-  require 0 <= station < demands.size, demands[station] > 0, every demand in demands { demand >= 0 }
-  claim demands.sum() >= demands[station]
-  claim (demands.sum() == demands[station]) == (demands.count(demand => demand > 0) <= 1)
 }
 
 proof fn fleet_misses(exact: Model, station: Int, target: Rational, robots: Int) {
@@ -68,8 +63,6 @@ proof fn station_is_sometimes_idle(demands: [Int], robots: Int, station: Int) {
   claim idle >= 0
   claim if robots == 0 or demands.sum() > demands[station] { idle > 0 }
 
-  total_weight_starts(demands, robots)
-  total_weight_starts(demands, robots - 1)
   if robots == 0 { return }
 
   last = demands.size - 1
@@ -77,7 +70,6 @@ proof fn station_is_sometimes_idle(demands: [Int], robots: Int, station: Int) {
   if station == last {
     if demands[..last].sum() > 0 { total_weight_is_positive(demands[..last], robots) }
   } else {
-    total_weight_splits(demands, robots - 1)
     station_is_sometimes_idle(demands[..last], robots, station)
     station_is_sometimes_idle(demands, robots - 1, station)
   }
@@ -115,11 +107,6 @@ proof fn share_is_enough(m: Int, n: Int, orders: Int, most: Int, hour: Int, g: I
   require m > 0, orders >= 0, most > 0, g1 >= 0, orders * most < hour
   require n == m * (orders * most) + 1, n * g <= (m + n - 1) * most * g1
   claim orders * g <= hour * g1
-
-  mul_monotonic(n * g, (m + n - 1) * most * g1, orders)
-  mul_monotonic(orders * most + 1, hour, n)
-  mul_monotonic((m + n - 1) * (orders * most), n * hour, g1)
-  scaling_keeps_order(hour * g1, orders * g, n)
 }
 
 // With m stations, n robots reach at least n / (n + m - 1) of the capacity, as they would if every
@@ -130,19 +117,10 @@ proof fn equal_stations_are_slowest(demands: [Int], robots: Int, most: Int) {
   claim robots * total_weight(demands, robots)
     <= (demands.size + robots - 1) * most * total_weight(demands, robots - 1)
 
-  total_weight_starts(demands, robots)
-  total_weight_starts(demands, robots - 1)
   if robots == 0 or demands.is_empty() { return }
 
   (others, last) = (demands[..demands.size - 1], demands[demands.size - 1])
   equal_stations_are_slowest(others, robots, most)
   equal_stations_are_slowest(demands, robots - 1, most)
   total_weight_splits(demands, robots)
-  total_weight_splits(demands, robots - 1)
-  mul_monotonic(
-    (robots - 1) * total_weight(demands, robots - 1),
-    (demands.size + robots - 2) * most * total_weight(demands, robots - 2),
-    last,
-  )
-  mul_monotonic(last, most, total_weight(demands, robots - 1))
 }

@@ -29,8 +29,6 @@ proof fn ticks_keep_order(a_ticks: Int, a: Station, b_ticks: Int, b: Station, ex
   claim a_ticks <= b_ticks
 
   same_value_compares_alike(exact.seconds(a_ticks), demand_of(a), demand_of(b))
-  same_value_compares_alike(exact.seconds(b_ticks), demand_of(b), exact.seconds(a_ticks))
-  scaling_keeps_order(b_ticks, a_ticks, exact.ticks_per_second)
 }
 
 proof fn same_stations_work(warehouse: [Station], demands: [Int]) {
