@@ -34,14 +34,16 @@ charger,300,0.02
 ```
 
 Here 6 orders in 10 spend 50 seconds at packing east, which makes it the busiest station, with a
-capacity of 120 orders an hour. A higher target is refused.
+capacity of 120 orders an hour. A higher target is refused. So is exactly 120, which a fleet can
+approach but never reach. The capacity is only reached if just one station is working, with a service
+time and visits above 0, and then one robot does it.
 
 | Exit code | Meaning |
 |-|-|
 | 0 | A fleet is recommended. |
 | 1 | No fleet up to `--max-fleet` meets the target. The table is still printed. |
 | 2 | The options or the list of stations can't be used. |
-| 3 | The target is beyond the busiest station's capacity, and the message names that station. |
+| 3 | No fleet of any size could meet the target, and the message names the busiest station. |
 | 101, 102 | Output was lost, or memory ran out. |
 
 ## How it works
@@ -80,8 +82,11 @@ figures are printed, and it takes as given that the warehouse spends time in eac
 proportion to its weight.
 
 **The verdict**
-- Given the stations as they were read, a target is refused exactly when it would give some station
-  more than an hour's work in an hour. The station that's blamed is overloaded, and none is busier.
+- The target that's judged is the exact value of what was typed for `--target`.
+- Given the stations as they were read, a target is refused exactly when no fleet of any size could
+  meet it with no rounding. The station that's blamed is on the list, and none is busier.
+- A refused target counts as beyond capacity, and not at it, exactly when it would give some station
+  more than an hour's work in an hour.
 - The fleet that's chosen is the smallest whose computed throughput meets the target, and none is
   chosen only if none up to `--max-fleet` does.
 - Rounding never costs a robot: if a fleet's exact throughput meets the target, that fleet or a
@@ -102,9 +107,11 @@ Each of these stops the program, so none can lead to a wrong figure.
 - A wait can't be negative. It's proved that only a list of over a billion stations could fail this.
 
 ## What's only tested
-- Reading the options and the CSV, and that main passes what it read to the proved functions.
+- Reading the options and the CSV, that main passes the stations and `--max-fleet` to the proved
+  functions, and that it reports their answers.
 - All that's printed, and the exit codes. The built program's table is compared with mean value
   analysis in 60-digit decimals, and with the formula for equal stations at 200,000 robots.
+- That a throughput or a capacity is rounded down wherever it's printed.
 - That the first of equally busy stations is the one named.
 - The whole program's memory. test/memory.py measures it with many robots, many stations and both,
   and allows 16 bytes for each fleet size and 512 for each station, above a fixed amount.
