@@ -15,15 +15,24 @@ pub proof fn capacity_decides(exact: Model, busiest: Int, target: Rational) {
   if not capacity.is_at_most(target) {
     large_fleet_meets(exact, busiest, target)
   } else if is_alone and target.is_at_most(capacity) {
-    lone_robot_only_takes_service(exact)
-
-    // One robot keeps a lone station busy.
-    prove exact.meets(AnyFleet { robots: 1 }, target)
+    one_robot_meets(exact, busiest, target)
   } else {
     prove every fleet: AnyFleet { not exact.meets(fleet, target) } by {
       fleet_misses(exact, busiest, target, fleet.robots)
     }
   }
+}
+
+// One robot keeps a lone station busy.
+proof fn one_robot_meets(exact: Model, station: Int, target: Rational) {
+  require 0 <= station < exact.demands.size, exact.demands.sum() == exact.demands[station] > 0
+  require target.is_at_most(Rational.whole(3600).over(exact.demand(station)))
+  claim exact.can_meet(target)
+
+  lone_robot_only_takes_service(exact)
+
+  // This names the fleet for `can_meet`.
+  prove exact.meets(AnyFleet { robots: 1 }, target)
 }
 
 proof fn fleet_misses(exact: Model, station: Int, target: Rational, robots: Int) {
