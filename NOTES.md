@@ -5,7 +5,7 @@ None.
 
 ## Rules that must always hold
 1. A target is refused for capacity exactly when no fleet of any size could meet it with no
-   rounding, and the busiest station is named.
+   rounding, with driving and benches too, and the station with the lowest capacity is named.
 2. For any other target, I'm told to buy the smallest fleet, up to `--max-fleet`, whose computed
    throughput meets the target as I typed it: never one that falls short, and never a robot more.
 3. Rounding never costs me a robot. In return, a fleet may miss a target below capacity by less than
@@ -13,13 +13,20 @@ None.
 4. Every addition and multiplication rounds to the nearest representable value.
 5. The throughput and waiting that I read are those of all possible placements of my robots,
    however enormous or tiny their total weight.
-6. Memory grows with the largest fleet, and not with the fleet times the stations.
+6. Memory grows with the largest fleet, and not with the fleet times the stations or the benches.
+7. Every robot is counted once, as driving, being served or in line, so the three add up to the
+   fleet apart from rounding. None is in line while a bench at its station is free.
 
 ## Other rules
 - The target is never rounded, and nor are the stations' numbers before they're multiplied. So 45
   seconds and 0.666666666666667 visits don't allow 120 orders an hour.
-- A target at the capacity is refused whatever `--max-fleet` is, if a second station has any work,
-  however little. Only that refusal says that a fleet can approach the capacity but never reach it.
+- A target at the capacity is refused whatever `--max-fleet` is, if a second station has any work
+  or an order has any driving, however little. A drive to a station with no visits isn't any. Only
+  that refusal says that a fleet can approach the capacity but never reach it.
+- A wait that's too small to tell from the floats' error is shown as 0.000, and so are its robots in
+  line.
+- The line on where the robots are depends only on the header, so it's printed even if every cell in
+  the new columns is blank. Its figures are rounded down, so they may add up to 0.002 under the fleet.
 - The table shows the computed throughput, so a large fleet's row may show a capacity that's refused
   as a target.
 - A float holds about 19 digits, so any digits that a figure has beyond those mean nothing.
@@ -27,6 +34,8 @@ None.
 - A number is digits with an optional decimal point, of any length, with no sign or exponent. The
   target has to be above 0.
 - A service time or a number of visits may be 0, but some station needs both above 0.
+- `benches` is written as any other number is, and has to be whole, from 1 to 1000. It and
+  `drive_seconds` are checked on every row, even one whose station isn't working.
 - A station's name can't be blank or repeated.
 - The CSV's columns may be in any order and any case. Other columns, blank rows and spaces around a
   cell's text are ignored, including no-break ones. A quoted cell can't have spaces outside its
