@@ -1,9 +1,10 @@
-// Buzen's method, for a fleet of robots that circulate among stations which serve one at a time.
+// Buzen's method, for a fleet of robots that circulate among stations with a few benches each.
 //
 // A station's *demand* is the seconds of service that it gives to an average order. A placement of
-// robots has a *weight*, which is the product of each robot's station's demand, and the warehouse
-// spends time in each placement in proportion to its weight. Throughput and waiting follow from
-// G(n), the total weight of all placements of n robots.
+// robots has a *weight*, which is a product with a *factor* for each robot. That's its station's
+// demand, divided by the benches in use once it has arrived there. The warehouse spends time in
+// each placement in proportion to its weight. Throughput and waiting follow from G(n), the total
+// weight of all placements of n robots.
 import ./fraction { Fraction }
 import ./model { Model }
 import ./rational { Rational }
@@ -15,6 +16,11 @@ pub const seconds_per_hour = Fraction.whole(3600)
 
 // The upper limit is a list's. Memory runs out long before it.
 pub type Fleet = Int where 1 <= it < 1 << 48
+
+pub type Benches = Int where 1 <= it <= 1000
+
+// All that the method needs to know of a station.
+pub data Load { demand: Fraction, benches: Benches }
 
 // G(n), for each n from 0 to the largest fleet. `exact` is the warehouse that they were made from.
 pub type Totals { by_fleet: List<Float>, station_count: Size, pub readonly exact: ProofOnly<Model> }
@@ -34,44 +40,44 @@ spec fn is_total_of(total: Float, exact: Model, fleet: Int) -> Bool {
 // each robot takes a demand, a product and a sum.
 pub spec fn roundings(exact: Model, fleet: Int) -> Int { exact.demands.size + 3 * fleet }
 
-spec fn model_of(demands: [Fraction]) -> Model { Model.of(demands.map(demand => demand.value())) }
+spec fn model_of(loads: [Load]) -> Model { Model.of(loads.map(load => load.demand.value())) }
 
-pub fn Totals.new(demands: [Fraction], largest_fleet: Fleet) -> Totals {
-  require demands.any(demand => not demand.is_zero())
+pub fn Totals.new(loads: [Load], largest_fleet: Fleet) -> Totals {
+  require loads.any(load => not load.demand.is_zero())
   claim result.largest_fleet() == largest_fleet
-  claim result.exact == model_of(demands)
+  claim result.exact == model_of(loads)
 
   // With no stations yet, only an empty fleet can be placed.
   var by_fleet = List.filled(largest_fleet + 1, softfloat.zero)
   by_fleet[0] = softfloat.one
-  spec exact = model_of(demands)
+  spec exact = model_of(loads)
   proof start_is_exact(by_fleet, exact.first(0))
 
-  for station, demand in demands {
+  for station, load in loads {
     // The totals are those of a warehouse that has only the stations so far.
     invariant are_totals_of(by_fleet, exact.first(station))
 
-    spec before = by_fleet
-    rounded = Float.nearest(demand)
-    add_station(edit by_fleet, rounded)
-    proof {
-      softfloat.conversion_is_within_a_rounding(rounded, demand.value())
-      rational.errors_add_up(rounded.value(), 1, demand.value(), 0, exact.demand(station))
-      station_keeps_accuracy(before, by_fleet, rounded, exact, station)
-    }
+    // No more benches can be in use than there are robots.
+    factors = List.filled_by(min(load.benches, largest_fleet), ahead => nearest_factor(load, ahead))
+    var by_ahead = List.filled(factors.size, softfloat.zero)
+    add_station(edit by_fleet, factors, edit by_ahead)
   }
 
-  proof model_has_work(demands)
   proof no_total_is_zero(by_fleet, exact)
-  Totals { by_fleet, station_count: demands.size, exact: proof_only(exact) }
+  Totals { by_fleet, station_count: loads.size, exact: proof_only(exact) }
 }
 
-// Whether `after` is before + demand * one_fewer, with both operations rounded to nearest.
-spec fn is_step(after: Float, before: Float, demand: Float, one_fewer: Float) -> Bool {
+// Returns the factor of a robot that finds `ahead` others at the station, and a free bench.
+fn nearest_factor(load: Load, ahead: Size) -> Float {
+  Float.nearest(load.demand.div(Fraction.whole(u64(ahead + 1))))
+}
+
+// Whether `after` is before + factor * one_fewer, with both operations rounded to nearest.
+spec fn is_step(after: Float, before: Float, factor: Float, one_fewer: Float) -> Bool {
   opaque
 
   any product: Float {
-    softfloat.is_nearest_product(product, demand, one_fewer)
+    softfloat.is_nearest_product(product, factor, one_fewer)
       and softfloat.is_nearest_sum(after, before, product)
   }
 }
@@ -80,21 +86,36 @@ spec fn total_before(by_fleet: [Float], fleet: Int) -> Float {
   by_fleet.get(fleet - 1) else softfloat.zero
 }
 
-// A placement either leaves the new station empty, or is a placement of one robot fewer, plus a
-// robot there. So each total needs only its old value and the new one before it.
-fn add_station(edit by_fleet: [Float], demand: Float) {
-  claim every fleet in 0..by_fleet.size {
-    is_step(by_fleet[fleet], (old by_fleet)[fleet], demand, total_before(by_fleet, fleet))
-  }
-
+// `by_ahead[k]` is what the new total would be, if the fleet always found k other robots ahead of
+// it at this station. It starts as zeros, and is only kept for one fleet size at a time.
+fn add_station(edit by_fleet: [Float], factors: [Float], edit by_ahead: [Float]) {
+  require by_ahead.size == factors.size > 0
   claim never allocates
 
-  var one_fewer = softfloat.zero
-  for done, edit total in by_fleet {
-    invariant one_fewer == total_before(by_fleet, done)
+  for edit total in by_fleet {
+    add_robot(edit by_ahead, factors, total)
+    total = by_ahead[0]
+  }
+}
 
-    total = total.add(demand.mul(one_fewer))
-    one_fewer = total
+// A placement either leaves the new station alone, and those add up to `elsewhere`. Or it has a
+// first robot there, and is otherwise a placement of one robot fewer, with one more ahead of them.
+// Once the benches are full, one more ahead changes no factor.
+inline fn add_robot(edit by_ahead: [Float], factors: [Float], elsewhere: Float) {
+  require by_ahead.size == factors.size > 0
+
+  claim every ahead in 0..factors.size {
+    is_step(
+      by_ahead[ahead],
+      elsewhere,
+      factors[ahead],
+      (old by_ahead)[min(ahead + 1, factors.size - 1)],
+    )
+  }
+
+  for ahead, factor in factors {
+    one_fewer = by_ahead[min(ahead + 1, factors.size - 1)]
+    by_ahead[ahead] = elsewhere.add(factor.mul(one_fewer))
   }
 }
 
@@ -137,23 +158,18 @@ pub fn Totals.wait_seconds(self, fleet: Fleet) -> Fraction {
   claim result.value().is_within_at_scale(8 * error, @exact.wait_seconds(fleet), order_time)
 
   // `robots_in_line` needs the same limit in this form.
-  claim result.value().plus(@exact.order_seconds(1)).is_within(4 * error, order_time)
+  claim result.is_zero()
+    or result.value().plus(@exact.order_seconds(1)).is_within(4 * error, order_time)
 
+  // If there's a bench for each robot, these two differ only by their rounding, in either
+  // direction.
   (in_fleet, alone) = (@order_seconds(fleet), @order_seconds(1))
-  proof lone_robot_is_quickest(@exact, fleet, alone.value(), in_fleet.value())
-  wait = in_fleet.checked_sub(alone) else @too_many_stations()
+  noise = headroom(2 * (@station_count + 3 * fleet))
+  if not in_fleet.exceeds(alone.mul(noise)) { return Fraction.whole(0) }
+
+  wait = in_fleet.checked_sub(alone) else panic("the headroom is at least 1")
   proof wait_is_accurate(@exact, fleet, wait.value(), alone.value(), in_fleet.value())
   wait
-}
-
-// With m stations, a second robot adds at least 1/m to an order's time. Up to this many, that's
-// more than rounding can take away, so a wait can't come out negative.
-const safe_station_count = 1_000_000_000
-
-fn Totals.too_many_stations(self) -> never {
-  proved require @exact.demands.size > safe_station_count
-
-  panic("a lone robot is the quickest")
 }
 
 // Returns how many robots are waiting on average, by Little's law.

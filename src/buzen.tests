@@ -1,4 +1,4 @@
-import ./helpers { is_same, number }
+import ./helpers { is_same, number, simple_totals }
 
 type Demand = Int where 0 <= it <= 60
 type Demands = List<Demand> where it.size <= 4
@@ -36,7 +36,7 @@ test "the figures are those of every placement, counted one by one" (
     in_line += weight * placement.sum(robots => max(robots - 1, 0))
   }
 
-  totals = Totals(demands.map(demand => quotient(demand, 1)), 6)
+  totals = simple_totals(demands.map(demand => quotient(demand, 1)), 6)
   expect is_same(totals.by_fleet[fleet].ratio(softfloat.one), quotient(all_weight, 1))
   expect is_same(totals.seconds_between_orders(fleet), quotient(all_weight * last, last_is_busy))
   expect is_same(totals.robots_in_line(fleet), quotient(in_line, all_weight))
@@ -46,7 +46,7 @@ test "the figures are those of every placement, counted one by one" (
 // With m equal stations and n robots, each station is busy n / (n + m - 1) of the time.
 test "totals far outside a hardware float's range keep their accuracy" {
   demand = number(each("900.1", "0.007"))
-  totals = Totals(List.filled(21, demand), 4980)
+  totals = simple_totals(List.filled(21, demand), 4980)
   expected = number("3600").div(demand).mul(number("0.996"))
   estimate = number("3600").div(totals.seconds_between_orders(4980))
   expect is_same(estimate.rounded(9), expected.rounded(9))
@@ -57,6 +57,66 @@ test "totals far outside a hardware float's range keep their accuracy" {
 }
 
 test "a lone robot never waits, even if the demands were rounded" {
-  totals = Totals([number("0.1"), number("0.7"), number("33.3")], 1)
+  totals = simple_totals([number("0.1"), number("0.7"), number("33.3")], 1)
   expect totals.wait_seconds(1).is_zero() and totals.robots_in_line(1).is_zero()
+}
+
+type FewBenches = Int where 1 <= it <= 8
+type Loads = List<(Demand, FewBenches)> where it.size <= 3
+
+fn load(demand: Str, benches: Benches) -> Load { Load { demand: number(demand), benches } }
+
+fn is_close(figure: Fraction, numerator: Int, denominator: Int) -> Bool {
+  exact = quotient(numerator, denominator)
+  gap = figure.checked_sub(exact) else exact.checked_sub(figure) else panic("one is the larger")
+  not gap.exceeds(number("0.000000000001"))
+}
+
+test "with benches, the figures are still those of every placement" (
+  others: Loads,
+  last: (WorkingDemand, FewBenches),
+  fleet: SmallFleet,
+) {
+  loads = others.map(((demand, benches)) => (Int(demand), benches)) + [(Int(last.0), last.1)]
+  var all_weight = 0, busy_at_last = 0, in_line = 0
+  for placement in placements(loads.size, fleet) {
+    var product = 1, divisor = 1, waiting = 0
+    for station, robots in placement {
+      (demand, benches) = loads[station]
+      product *= demand.pow(robots)
+      for arrived in 1..=robots { divisor *= min(arrived, benches) }
+      waiting += max(robots - benches, 0)
+    }
+
+    expect weight_scale % divisor == 0
+    weight = product * (weight_scale / divisor)
+    all_weight += weight
+    busy_at_last += weight * min(placement[others.size], last.1)
+    in_line += weight * waiting
+  }
+
+  totals = Totals(loads.map(((demand, benches)) => load("{demand}", benches)), fleet)
+  expect is_close(totals.seconds_between_orders(fleet), all_weight * last.0, busy_at_last)
+  expect is_close(totals.robots_in_line(fleet), in_line, all_weight)
+  expect is_close(totals.wait_seconds(fleet), in_line * last.0, busy_at_last)
+}
+
+// Every product of benches in use divides this, for up to 6 robots.
+const weight_scale = 128 * 81 * 25
+
+type Zeros = Int where 0 <= it <= 60
+
+test "nobody waits if there's a bench for each robot, at any scale" (zeros: Zeros) {
+  scale = "0".repeat(zeros)
+  loads = [load("288{scale}.1", 40), load("0", 1), load("0.{scale}7", 1000), load("31{scale}", 41)]
+  totals = Totals(loads, 40)
+  for fleet in 1..=40 {
+    expect totals.wait_seconds(fleet).is_zero() and totals.robots_in_line(fleet).is_zero()
+  }
+}
+
+// The 31st robot has to wait less than once in 10^60 visits.
+test "a wait that's far smaller than the floats' error isn't negative" {
+  totals = Totals([load("0.3", 30), load("33.3", 1000)], 60)
+  for fleet in 31..=60 { expect totals.wait_seconds(fleet).is_zero() }
 }

@@ -2,7 +2,7 @@
 import cli
 import io
 import system
-import ./buzen { Fleet, Totals }
+import ./buzen { Fleet, Load, Totals }
 import ./fraction { Fraction }
 import ./report
 import ./sizing
@@ -37,14 +37,9 @@ fn complain(exit_code: u8, message: Str) -> u8 {
 }
 
 fn main() -> u8 {
-  // Only an exponent that's out of range or over a billion stations can cause a panic. The
+  // Only an exponent that's out of range can cause a panic. The
   // recursion is by halves, of a long number in `big` and of the list in `busiest_station`.
-  claim never panics except [
-    softfloat.add_exponents,
-    softfloat.exponent_gap,
-    buzen.Totals.too_many_stations,
-    "deep recursion",
-  ]
+  claim never panics except [softfloat.add_exponents, softfloat.exponent_gap, "deep recursion"]
 
   // Both verdicts are about the target as it was typed, with nothing rounded on the way.
   claim before sizing.check_capacity(_, judged) {
@@ -66,7 +61,10 @@ fn main() -> u8 {
     return complain(exit_out_of_reach, report.out_of_reach(refusal))
   }
 
-  totals = Totals(warehouse.map(station => station.demand()), options.max_fleet)
+  totals = Totals(
+    warehouse.map(station => Load { demand: station.demand(), benches: 1 }),
+    options.max_fleet,
+  )
   io.with_stdout(add => report.each_table_line(totals, line => add("{line}\n"))) catch e {
     return complain(exit_output_lost, "the table is incomplete: {e}")
   }

@@ -2,7 +2,7 @@
 // of this runs. The claims in buzen.stet compare the computed figures with it.
 import ./rational { Rational }
 
-part proofs/averages, proofs/capacity, proofs/crowding, proofs/placements
+part proofs/averages, proofs/capacity, proofs/placements
 
 // Each station's demand is a whole number of ticks, so that every weight is whole too.
 pub spec data Model { demands: List<Int>, ticks_per_second: Int }

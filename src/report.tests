@@ -1,4 +1,4 @@
-import ./helpers { number }
+import ./helpers { number, simple_totals }
 import ./stations { Station }
 
 type Thousandths = Int where 2 <= it <= 1_000_000_000
@@ -48,7 +48,7 @@ test "a throughput is stated as the highest target of three places that the flee
 
     // Two equal stations reach n / (n + 1) of their capacity.
     demand = number("{3600 * fleet}").div(number("{fleet + 1}")).div(exact)
-    totals = Totals([demand, demand], fleet)
+    totals = simple_totals([demand, demand], fleet)
     is_missed = number(decimal(thousandths + 1)).exceeds(totals.orders_per_hour(fleet))
     expected = decimal(if is_missed { thousandths } else { thousandths + 1 })
     expect stated_throughputs(totals, fleet) == List.filled(3, expected)

@@ -1,7 +1,7 @@
-import ./helpers { number }
+import ./helpers { number, simple_totals }
 
 fn fleet_for(demands: [Str], target: Str) -> Fleet? {
-  smallest_fleet(Totals(demands.map(demand => number(demand)), 100), number(target))
+  smallest_fleet(simple_totals(demands.map(demand => number(demand)), 100), number(target))
 }
 
 test "the smallest fleet that meets the target is chosen" {
@@ -15,7 +15,7 @@ test "the smallest fleet that meets the target is chosen" {
 // With m equal stations, n robots reach n / (n + m - 1) of the capacity. No Float equals 28.8.
 test "a target that's met exactly doesn't cost another robot" {
   for fleet in 1..=100 {
-    totals = Totals(List.filled(101 - fleet, number("28.8")), 100)
+    totals = simple_totals(List.filled(101 - fleet, number("28.8")), 100)
     expected = if fleet == 100 { 1 } else { fleet }  // One robot keeps a lone station busy.
     expect smallest_fleet(totals, number("1.25").mul(number("{fleet}"))) == expected
   }
@@ -26,7 +26,7 @@ test "a fleet that falls just short isn't chosen" {
   expect fleet_for(["20", "30"], "72.0000000004") == 2
   expect fleet_for(["10000000000000", "10000000000000"], "0.0000000003") == 5
 
-  totals = Totals([number("3600"), number("3600")], 100_000)
+  totals = simple_totals([number("3600"), number("3600")], 100_000)
   expect smallest_fleet(totals, number("0.99999")) == 99_999
 }
 
@@ -47,7 +47,7 @@ test "a fleet meets its exact throughput and no more, at any scale" (
   zeros: Zeros,
 ) {
   demand = number("{digits}{"0".repeat(zeros)}").div(number("1{"0".repeat(20)}"))
-  totals = Totals(List.filled(other_stations + 1, demand), fleet + 1)
+  totals = simple_totals(List.filled(other_stations + 1, demand), fleet + 1)
   exact = number("{3600 * fleet}").div(number("{fleet + other_stations}")).div(demand)
   expect smallest_fleet(totals, exact) == fleet
   expect smallest_fleet(totals, exact.mul(number("1.0000000000000001"))) == fleet + 1

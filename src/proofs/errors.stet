@@ -118,70 +118,6 @@ pub proof fn error_of_part(
   )
 }
 
-// Two numbers keep their order if the share by which they differ, gap / (base + gap), is more than
-// their errors.
-pub proof fn errors_keep_order(
-  low: Rational,
-  j: Int,
-  exact_low: Rational,
-  high: Rational,
-  k: Int,
-  exact_high: Rational,
-  base: Int,
-  gap: Int,
-) {
-  require low.is_within(j, exact_low), high.is_within(k, exact_high), exact_high.numerator > 0
-  require base > 0, gap > 0, (j + k) * (base + gap) < gap * (1 << 64)
-  require exact_low.times(Rational { numerator: base + gap, denominator: base })
-    .is_at_most(exact_high)
-  claim low.is_at_most(high)
-
-  gap_exceeds_error(
-    j + k,
-    exact_low.numerator * exact_high.denominator,
-    exact_high.numerator * exact_low.denominator,
-    base,
-    gap,
-  )
-  if low.is_at_most(high) { return }
-
-  // If they had crossed, the exact numbers would be within j + k roundings of each other.
-  if exact_high.is_at_most(low) {
-    between_is_within(j, exact_low, exact_high, low)
-    error_may_grow(exact_low, j, exact_high, j + k)
-  } else {
-    between_is_within(k, high, low, exact_high)
-    errors_add_up(exact_low, j, low, k, exact_high)
-  }
-}
-
-proof fn gap_exceeds_error(k: Int, low: Int, high: Int, base: Int, gap: Int) {
-  require low >= 0, high > 0, base > 0, gap > 0
-  require k * (base + gap) < gap * (1 << 64), low * (base + gap) <= high * base
-  claim low <= high, not are_within(k, low, high)
-
-  scaling_keeps_order((high - low) * (1 << 64), k * high, base + gap)
-}
-
-proof fn between_is_within(k: Int, low: Rational, middle: Rational, high: Rational) {
-  require low.is_within(k, high), low.is_at_most(middle), middle.is_at_most(high)
-  claim low.is_within(k, middle), middle.is_within(k, high)
-
-  (a, b, c) = (low.denominator, middle.denominator, high.denominator)
-  mul_monotonic(low.numerator * b, middle.numerator * a, c)
-  whole_between_is_within(
-    k,
-    low.numerator * b * c,
-    middle.numerator * a * c,
-    high.numerator * a * b,
-  )
-}
-
-proof fn whole_between_is_within(k: Int, low: Int, middle: Int, high: Int) {
-  require 0 <= low <= middle <= high, are_within(k, low, high)
-  claim are_within(k, low, middle), are_within(k, middle, high)
-}
-
 proof fn error_as_share_of_either(k: Int, a: Int, b: Int) {
   require a >= 0, b >= 0, are_within(k, a, b), k <= 1 << 63
   claim (a - b) * (1 << 64) <= 2 * k * b, (b - a) * (1 << 64) <= 2 * k * b

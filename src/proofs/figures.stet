@@ -110,32 +110,3 @@ proof fn robots_add_up(
   rational.errors_add_up(time.over(pace), 6 * error, exact_time.over(exact_pace), 0, robots)
   rational.errors_add_up(counted, 2 * error, time.over(pace), 6 * error, robots)
 }
-
-proof fn lone_robot_is_quickest(exact: Model, fleet: Fleet, alone: Rational, in_fleet: Rational) {
-  require exact.has_work()
-  require alone.is_within(2 * roundings(exact, 1), exact.order_seconds(1))
-  require in_fleet.is_within(2 * roundings(exact, fleet), exact.order_seconds(fleet))
-
-  spec stations = exact.demands.size
-  claim if fleet > 1 and stations <= safe_station_count { alone.is_at_most(in_fleet) }
-
-  if fleet == 1 or stations > safe_station_count { return }
-  model.robots_slow_an_order(exact, fleet)
-  slowdown_dwarfs_rounding(stations, fleet - 1)
-  rational.errors_keep_order(
-    alone,
-    2 * roundings(exact, 1),
-    exact.order_seconds(1),
-    in_fleet,
-    2 * roundings(exact, fleet),
-    exact.order_seconds(fleet),
-    stations,
-    fleet - 1,
-  )
-}
-
-proof fn slowdown_dwarfs_rounding(stations: Int, other_robots: Int) {
-  require 0 < stations <= safe_station_count, 0 < other_robots < 1 << 48
-  claim (4 * stations + 6 * other_robots + 12) * (stations + other_robots)
-    < other_robots * (1 << 64)
-}

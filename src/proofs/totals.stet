@@ -121,11 +121,6 @@ proof fn error_of_step(
   }
 }
 
-proof fn model_has_work(demands: [Fraction]) {
-  require any demand in demands { demand.value().numerator > 0 }
-  claim model_of(demands).has_work()
-}
-
 proof fn no_total_is_zero(by_fleet: [Float], exact: Model) {
   require exact.has_work(), are_totals_of(by_fleet, exact)
   require roundings(exact, by_fleet.size) < 1 << 64
