@@ -69,7 +69,7 @@ pub fn Totals.new(loads: [Load], largest_fleet: Fleet) -> Totals {
 
 // Returns the factor of a robot that finds `ahead` others at the station, and a free bench.
 fn nearest_factor(load: Load, ahead: Size) -> Float {
-  Float.nearest(load.demand.div(Fraction.whole(u64(ahead + 1))))
+  Float.nearest(load.demand.div_whole(ahead + 1))
 }
 
 // Whether `after` is before + factor * one_fewer, with both operations rounded to nearest.

@@ -78,6 +78,14 @@ pub fn Fraction.div(self, divisor: Fraction) -> Fraction {
   }
 }
 
+pub fn Fraction.div_whole(take self, divisor: Int) -> Fraction {
+  require divisor > 0
+  claim result.value() == (old self).value().over(Rational.whole(divisor))
+
+  if divisor > 1 { @denominator = @denominator.mul(Nat.from_u64(u64(divisor))) }
+  self
+}
+
 // The limits are those of a Nat's shifts.
 pub type Shift = Int where -(1 << 56) <= it <= 1 << 56
 
@@ -93,6 +101,12 @@ pub fn Fraction.times_power_of_two(self, exponent: Shift) -> Fraction {
 }
 
 pub proof fn powers_of_two_agree(exponent: Int) { claim big.power(2, exponent) == pow2(exponent) }
+
+// Returns none if the fraction isn't a whole number, or is too large.
+pub fn Fraction.to_u64(self) -> u64? {
+  division = @numerator.div_rem(@denominator) else panic("a denominator isn't 0")
+  if division.remainder.is_zero() { division.quotient.to_u64() } else { none }
+}
 
 // Whether `whole` is the whole number nearest to the fraction times `scale`. A tie goes to the even
 // one.

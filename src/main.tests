@@ -262,3 +262,28 @@ test "bad input exits with 2" with scenarios {
     }
   })
 }
+
+const bench_header = "station,service_seconds,visits_per_order,benches\n"
+
+test "a lone station's capacity falls short as usual, with fewer robots than benches"
+    with scenarios {
+  with_tool(() => {
+    stdout = """
+      robots  orders/hour  wait/order (s)  robots in line
+           1       40.000           0.000           0.000
+           2       80.000           0.000           0.000
+
+      """
+    message = "no fleet up to 2 meets the target: the largest finishes 80.000 orders an hour. "
+      + "Try a larger --max-fleet"
+    expect run_command("- --target 120 --max-fleet 2", input: "{bench_header}packing,90,1,3\n")
+      == CommandResult { ..complaint(1, message), stdout }
+  })
+}
+
+test "half a bench exits with 2" with scenarios {
+  with_tool(() => {
+    expect run_command("- --target 50", input: "{bench_header}picking,8,3,2\npacking,50,1,2.5\n")
+      == complaint(2, "line 3: benches has to be a whole number from 1 to 1000")
+  })
+}

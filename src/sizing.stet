@@ -10,7 +10,8 @@ part proofs/refusal
 // The target is either beyond the busiest station's capacity, or exactly at it.
 pub data OutOfReach { busiest: Station, is_beyond_capacity: Bool }
 
-// For claims, a station gives `seconds(station)` of service to every `orders(station)` orders.
+// For claims, a station gives `seconds(station)` of service to every `orders(station)` orders, and
+// each of its benches gives that much to every `bench_orders(station)`.
 spec fn seconds(station: Station) -> Int {
   claim result >= 0
 
@@ -23,6 +24,12 @@ spec fn orders(station: Station) -> Int {
   station.service_seconds.denominator.value() * station.visits_per_order.denominator.value()
 }
 
+spec fn bench_orders(station: Station) -> Int {
+  claim result > 0
+
+  orders(station) * station.benches
+}
+
 spec fn demand_of(station: Station) -> Rational {
   Rational { numerator: seconds(station), denominator: orders(station) }
 }
@@ -32,12 +39,13 @@ spec fn model_of(warehouse: [Station]) -> Model {
 }
 
 spec fn is_busier(a: Station, b: Station) -> Bool {
-  seconds(a) * orders(b) > seconds(b) * orders(a)
+  seconds(a) * bench_orders(b) > seconds(b) * bench_orders(a)
 }
 
-// Whether an hour's orders would give the station more than an hour's work.
+// Whether an hour's orders would give each of the station's benches more than an hour's work.
 spec fn is_overloaded(station: Station, target: Fraction) -> Bool {
-  target.numerator.value() * seconds(station) > 3600 * orders(station) * target.denominator.value()
+  target.numerator.value() * seconds(station)
+    > 3600 * bench_orders(station) * target.denominator.value()
 }
 
 // Fails if no fleet could meet the target, because the busiest station can't keep up with it.
@@ -73,15 +81,23 @@ pub fn check_capacity(warehouse: Stations, target: Fraction) {
   if working_count > 1 { fail OutOfReach { busiest, is_beyond_capacity: false } }
 }
 
-// Returns the throughput at which the station is never idle.
+// Returns the throughput at which none of the station's benches is ever idle.
 pub fn capacity(station: Station) -> Fraction {
   require not station.demand().is_zero()
 
-  buzen.seconds_per_hour.div(station.demand())
+  buzen.seconds_per_hour.div(demand_per_bench(station))
 }
 
-// Returns the first of the stations that have the most demand. It compares halves, since a single
-// pass would multiply the leader's numbers, however long they are, once for every other station.
+fn demand_per_bench(station: Station) -> Fraction {
+  claim result.value()
+    == Rational { numerator: seconds(station), denominator: bench_orders(station) }
+
+  station.demand().div_whole(station.benches)
+}
+
+// Returns the first of the stations that have the lowest capacity. It compares halves, since a
+// single pass would multiply the leader's numbers, however long they are, once for every other
+// station.
 fn busiest_station(stations: [Station]) -> Station {
   require stations.size > 0
   decreases stations.size
@@ -92,7 +108,7 @@ fn busiest_station(stations: [Station]) -> Station {
   if stations.size == 1 { return stations[0] }
   half = stations.size / 2
   (first, second) = (busiest_station(stations[..half]), busiest_station(stations[half..]))
-  busiest = if second.demand().exceeds(first.demand()) { second } else { first }
+  busiest = if demand_per_bench(second).exceeds(demand_per_bench(first)) { second } else { first }
   prove every station in stations { not is_busier(station, busiest) }
 
   busiest

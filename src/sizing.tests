@@ -107,3 +107,22 @@ test "a lone station's capacity is accepted, and the least bit more is refused" 
   expect blamed(warehouse, "12000") is none
   expect blamed(warehouse, "12000.000000000000000000000000000001") == "scan"
 }
+
+test "the busiest station has the lowest capacity, and not the most demand" {
+  packing = Station { ..station("packing", "200", "1"), benches: 8 }
+  picking = Station { ..station("picking", "20", "3"), benches: 2 }
+  expect blamed([packing, picking, station("label", "30", "1")], "121") == "picking"
+  expect blamed([packing, station("label", "30", "1"), picking], "121") == "label"
+  expect blamed([packing, picking], "119.999") is none
+}
+
+test "a lone station's capacity takes a robot for each bench" (
+  benches: buzen.Benches,
+  zeros: Zeros,
+) {
+  scale = number("1{"0".repeat(zeros)}")
+  lone = Station { ..station("pack", "28.8", "1"), visits_per_order: scale, benches }
+  target = number("{125 * benches}").div(scale)
+  check_capacity([lone], target)
+  expect smallest_fleet(Totals([lone.load()], benches + 1), target) == Int(benches)
+}

@@ -1,9 +1,15 @@
 // The planner's list of stations, and the CSV that it's read from.
 import csv
 import unicode
+import ./buzen { Benches, Load }
 import ./fraction { Fraction }
 
-pub data Station { name: Text, service_seconds: Fraction, visits_per_order: Fraction }
+pub data Station {
+  name: Text,
+  service_seconds: Fraction,
+  visits_per_order: Fraction,
+  benches: Benches = 1,
+}
 
 // If no station took any time, throughput would have no limit.
 pub type Stations = List<Station> where it.any(station => not station.demand().is_zero())
@@ -15,12 +21,15 @@ pub fn Station.demand(self) -> Fraction {
   @service_seconds.mul(@visits_per_order)
 }
 
+pub fn Station.load(self) -> Load { Load { demand: @demand(), benches: @benches } }
+
 pub type Problem =
   | not_utf8
   | missing_column(column: Text)
   | blank_name(line: Size)
   | repeated_name(line: Size, name: Text)
   | bad_number(line: Size, column: Text)
+  | bad_benches(line: Size)
   | no_work
 
 Problem is Shown {
@@ -31,6 +40,7 @@ Problem is Shown {
       :blank_name(line) => "line {line}: the station has no name"
       :repeated_name(line, name) => "line {line}: \"{name}\" is listed twice"
       :bad_number(line, column) => "line {line}: {column} has to be a number such as 12 or 0.25"
+      :bad_benches(line) => "line {line}: benches has to be a whole number from 1 to 1000"
       :no_work => "no station has both a service time and visits above 0"
     }
   }
@@ -95,12 +105,28 @@ fn read_station(reader: csv.Reader, header: [Text]) -> Station {
     name,
     service_seconds: read_number(reader, header, "service_seconds"),
     visits_per_order: read_number(reader, header, "visits_per_order"),
+    benches: read_benches(reader, header),
   }
 }
 
 fn read_number(reader: csv.Reader, header: [Text], column: Str) -> Fraction {
   cell = read_cell(reader, header, column)
   Fraction.parse(cell) else fail Problem.bad_number(reader.line, column)
+}
+
+fn read_benches(reader: csv.Reader, header: [Text]) -> Benches {
+  if not is_filled(reader, header, "benches") { return 1 }
+  parse_benches(read_cell(reader, header, "benches")) else fail Problem.bad_benches(reader.line)
+}
+
+fn parse_benches(text: Str) -> Benches? {
+  number = try Fraction.parse(text)
+  Benches.of(try number.to_u64())
+}
+
+// Whether an optional column is there, and has something in this row.
+fn is_filled(reader: csv.Reader, header: [Text], column: Str) -> Bool {
+  header.has(column) and not read_cell(reader, header, column).is_empty()
 }
 
 fn read_cell(reader: csv.Reader, header: [Text], column: Str) -> Text {

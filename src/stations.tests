@@ -70,3 +70,30 @@ test "damaged input never causes a panic" (position: u16, new_byte: u8?) {
   if new_byte is some(byte) { input[index] = byte } else { input.truncate(index) }
   _ = problem(input)
 }
+
+const bench_header = "station,service_seconds,visits_per_order, Benches\n"
+
+test "benches are a whole number, and 1 if they aren't given" {
+  stations = parse("{bench_header}a,1,1,\nb,1,1,\u{a0}\nc,1,1, 3.0 \nd,1,1,01.\ne,1,1,1000.000")
+  expect stations.map(station => Int(station.benches)) == [1, 1, 3, 1, 1000]
+  expect parse("{header}a,1,1")[0].benches == 1
+}
+
+test "other benches are refused, even at a station that isn't working" {
+  cell = each(
+    "0",
+    "0.0",
+    "2.5",
+    "1001",
+    "-1",
+    "+2",
+    "two",
+    "1e2",
+    ".",
+    "3.{"0".repeat(40)}1",
+    "18446744073709551617",
+    "18446744073709551615",
+  )
+  expect problem("{bench_header}a,1,1,2\nb,0,0,{cell}")
+    == "line 3: benches has to be a whole number from 1 to 1000"
+}
