@@ -5,6 +5,9 @@
 // demand, divided by the benches in use once it has arrived there. The warehouse spends time in
 // each placement in proportion to its weight. Throughput and waiting follow from G(n), the total
 // weight of all placements of n robots.
+//
+// Robots never hold each other up while driving. So all of an order's driving is like one more
+// station, which has a bench for every robot.
 import ./fraction { Fraction }
 import ./model { Model }
 import ./rational { Rational }
@@ -42,16 +45,14 @@ pub spec fn roundings(exact: Model, fleet: Int) -> Int { exact.demands.size + 3 
 
 spec fn model_of(loads: [Load]) -> Model { Model.of(loads.map(load => load.demand.value())) }
 
-pub fn Totals.new(loads: [Load], largest_fleet: Fleet) -> Totals {
+// `drive` is the seconds that an average order spends driving.
+pub fn Totals.new(loads: [Load], drive: Fraction, largest_fleet: Fleet) -> Totals {
   require loads.any(load => not load.demand.is_zero())
   claim result.largest_fleet() == largest_fleet
   claim result.exact == model_of(loads)
 
-  // With no stations yet, only an empty fleet can be placed.
-  var by_fleet = List.filled(largest_fleet + 1, softfloat.zero)
-  by_fleet[0] = softfloat.one
+  var by_fleet = driving_totals(Float.nearest(drive), largest_fleet)
   spec exact = model_of(loads)
-  proof start_is_exact(by_fleet, exact.first(0))
 
   for station, load in loads {
     // The totals are those of a warehouse that has only the stations so far.
@@ -65,6 +66,18 @@ pub fn Totals.new(loads: [Load], largest_fleet: Fleet) -> Totals {
 
   proof no_total_is_zero(by_fleet, exact)
   Totals { by_fleet, station_count: loads.size, exact: proof_only(exact) }
+}
+
+// With no stations yet, a fleet's only placement has every robot driving.
+fn driving_totals(drive: Float, largest_fleet: Fleet) -> List<Float> {
+  claim result.size == largest_fleet + 1
+
+  var by_fleet = List.filled(largest_fleet + 1, softfloat.one)
+  for fleet in 1..by_fleet.size {
+    by_fleet[fleet] = drive.div_whole(fleet).mul(by_fleet[fleet - 1])
+  }
+
+  by_fleet
 }
 
 // Returns the factor of a robot that finds `ahead` others at the station, and a free bench.

@@ -66,36 +66,40 @@ type Loads = List<(Demand, FewBenches)> where it.size <= 3
 
 fn load(demand: Str, benches: Benches) -> Load { Load { demand: number(demand), benches } }
 
-fn is_close(figure: Fraction, numerator: Int, denominator: Int) -> Bool {
-  exact = quotient(numerator, denominator)
+fn is_close(figure: Fraction, numerator: i128, denominator: i128) -> Bool {
+  exact = number("{numerator}").div(number("{denominator}"))
   gap = figure.checked_sub(exact) else exact.checked_sub(figure) else panic("one is the larger")
   not gap.exceeds(number("0.000000000001"))
 }
 
-test "with benches, the figures are still those of every placement" (
+test "with driving and benches, the figures are still those of every placement" (
   others: Loads,
   last: (WorkingDemand, FewBenches),
+  drive: Demand,
   fleet: SmallFleet,
 ) {
-  loads = others.map(((demand, benches)) => (Int(demand), benches)) + [(Int(last.0), last.1)]
-  var all_weight = 0, busy_at_last = 0, in_line = 0
-  for placement in placements(loads.size, fleet) {
+  loads =
+    others.map(((demand, benches)) => (Int(demand), Int(benches))) + [(Int(last.0), Int(last.1))]
+  var all_weight = i128(0), busy_at_last = i128(0), in_line = i128(0)
+  places = loads + [(Int(drive), Int(fleet))]  // Every robot can drive at once.
+  for placement in placements(places.size, fleet) {
     var product = 1, divisor = 1, waiting = 0
-    for station, robots in placement {
-      (demand, benches) = loads[station]
+    for place, robots in placement {
+      (demand, benches) = places[place]
       product *= demand.pow(robots)
       for arrived in 1..=robots { divisor *= min(arrived, benches) }
       waiting += max(robots - benches, 0)
     }
 
     expect weight_scale % divisor == 0
-    weight = product * (weight_scale / divisor)
+    weight = i128(product * (weight_scale / divisor))
     all_weight += weight
     busy_at_last += weight * min(placement[others.size], last.1)
     in_line += weight * waiting
   }
 
-  totals = Totals(loads.map(((demand, benches)) => load("{demand}", benches)), fleet)
+  totals =
+    Totals(loads.map(((demand, benches)) => load("{demand}", benches)), quotient(drive, 1), fleet)
   expect is_close(totals.seconds_between_orders(fleet), all_weight * last.0, busy_at_last)
   expect is_close(totals.robots_in_line(fleet), in_line, all_weight)
   expect is_close(totals.wait_seconds(fleet), in_line * last.0, busy_at_last)
@@ -109,14 +113,29 @@ type Zeros = Int where 0 <= it <= 60
 test "nobody waits if there's a bench for each robot, at any scale" (zeros: Zeros) {
   scale = "0".repeat(zeros)
   loads = [load("288{scale}.1", 40), load("0", 1), load("0.{scale}7", 1000), load("31{scale}", 41)]
-  totals = Totals(loads, 40)
+  totals = Totals(loads, number(each("0", "0.1", "7{scale}{scale}")), 40)
   for fleet in 1..=40 {
     expect totals.wait_seconds(fleet).is_zero() and totals.robots_in_line(fleet).is_zero()
   }
 }
 
-// The 31st robot has to wait less than once in 10^60 visits.
+// The first station's benches are all in use for less than a visit in 10^40.
 test "a wait that's far smaller than the floats' error isn't negative" {
-  totals = Totals([load("0.3", 30), load("33.3", 1000)], 60)
+  totals = Totals([load("0.3", 30), load("33.3", 1000)], number(each("0", "240")), 60)
   for fleet in 31..=60 { expect totals.wait_seconds(fleet).is_zero() }
+}
+
+test "a drive that dwarfs the service isn't taken for waiting" (zeros: Zeros) {
+  totals = Totals([load("30", 1), load("28.8", 2)], number("7{"0".repeat(zeros + 20)}.1"), 50)
+  for fleet in 1..=50 { expect totals.wait_seconds(fleet).is_zero() }
+}
+
+// With a bench for each robot, every robot finishes an order in a lone robot's time.
+test "the totals of a long or a short drive keep their accuracy" {
+  scale = number(each("1{"0".repeat(400)}", "1", "0.{"0".repeat(400)}1"))
+  pack = Load { demand: number("28.8").mul(scale), benches: 1000 }
+  totals = Totals([pack], number("331.2").mul(scale), 1000)
+  for fleet in 1..=1000 {
+    expect is_same(totals.orders_per_hour(fleet).mul(scale).rounded(9), quotient(10 * fleet, 1))
+  }
 }

@@ -5,7 +5,7 @@ pub fn number(text: Str) -> Fraction { Fraction.parse(text) else panic("that's a
 
 pub fn is_same(a: Fraction, b: Fraction) -> Bool { not a.exceeds(b) and not b.exceeds(a) }
 
-// Returns the totals for stations that have one bench each.
+// Returns the totals for stations that have one bench each, with no driving.
 pub fn simple_totals(demands: [Fraction], largest_fleet: Fleet) -> Totals {
-  Totals(demands.map(demand => Load { demand, benches: 1 }), largest_fleet)
+  Totals(demands.map(demand => Load { demand, benches: 1 }), number("0"), largest_fleet)
 }

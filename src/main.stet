@@ -61,7 +61,7 @@ fn main() -> u8 {
     return complain(exit_out_of_reach, report.out_of_reach(refusal))
   }
 
-  totals = Totals(warehouse.map(station => station.load()), options.max_fleet)
+  totals = Totals(warehouse.map(station => station.load()), Fraction.whole(0), options.max_fleet)
   io.with_stdout(add => report.each_table_line(totals, line => add("{line}\n"))) catch e {
     return complain(exit_output_lost, "the table is incomplete: {e}")
   }

@@ -124,5 +124,5 @@ test "a lone station's capacity takes a robot for each bench" (
   lone = Station { ..station("pack", "28.8", "1"), visits_per_order: scale, benches }
   target = number("{125 * benches}").div(scale)
   check_capacity([lone], target)
-  expect smallest_fleet(Totals([lone.load()], benches + 1), target) == Int(benches)
+  expect smallest_fleet(Totals([lone.load()], number("0"), benches + 1), target) == Int(benches)
 }

@@ -1,7 +1,7 @@
 // Floating-point numbers that are built from integers, with a word for the significand and a whole
 // word for the exponent. Every result is the nearest Float, and a tie goes to the even significand.
 //
-// Buzen's method only adds and multiplies weights, so there's no sign, infinity, NaN or subnormal.
+// Buzen's method never subtracts weights, so there's no sign, infinity, NaN or subnormal.
 // An exponent that outgrows its word panics.
 import big
 import ./fraction { Fraction, Shift }
@@ -174,6 +174,15 @@ pub inline fn Float.mul(self, other: Float) -> Float {
 
   // Both factors have their top bits set, so the product has at most one leading zero.
   round((high << 1) | (low >> 63), low <<% 1, add_exponents(exponent, 63))
+}
+
+pub fn Float.div_whole(self, divisor: Int) -> Float {
+  require divisor > 0
+  claim is_nearest_to(result, @value().over(Rational.whole(divisor)))
+
+  if @is_zero() { return zero }
+  quotient = Float.nearest(Fraction.whole(@significand).div_whole(divisor))
+  Float { ..quotient, exponent: add_exponents(quotient.exponent, @exponent) }
 }
 
 // Rounds (high + low / 2^64) * 2^exponent.

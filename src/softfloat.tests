@@ -112,3 +112,11 @@ test "a ratio of enormous numbers is exact" {
   expect is_same(float(0xc000_0000_0000_0000, (1 << 60) - 2).ratio(huge), number("0.375"))
   expect zero.ratio(huge).is_zero()
 }
+
+type Divisor = Int where it > 0
+
+test "a quotient is the exact one, rounded once" (bits: u64, exponent: i8, divisor: Divisor) {
+  a = float(bits | top_bit, exponent)
+  expect a.div_whole(divisor) == Float.nearest(a.ratio(one).div(number("{divisor}")))
+  expect zero.div_whole(divisor) == zero
+}
