@@ -49,6 +49,27 @@ pub fn Fraction.exceeds(self, other: Fraction) -> Bool {
   @numerator.mul(other.denominator).compare(other.numerator.mul(@denominator)) > 0
 }
 
+// Of two decimals' denominators, one divides the other. The sum keeps the larger, so that it
+// doesn't get longer with every term.
+pub fn Fraction.add(self, other: Fraction) -> Fraction {
+  claim result.value().is_same_as(@value().plus(other.value()))
+
+  is_finer = @denominator.compare(other.denominator) > 0
+  (fine, coarse) = if is_finer { (self, other) } else { (other, self) }
+  division = fine.denominator.div_rem(coarse.denominator) else panic("a denominator isn't 0")
+  if division.remainder.is_zero() {
+    return Fraction {
+      ..fine,
+      numerator: fine.numerator.add(coarse.numerator.mul(division.quotient)),
+    }
+  }
+
+  Fraction {
+    numerator: @numerator.mul(other.denominator).add(other.numerator.mul(@denominator)),
+    denominator: @denominator.mul(other.denominator),
+  }
+}
+
 // Returns none if `other` is the larger.
 pub fn Fraction.checked_sub(self, other: Fraction) -> Fraction? {
   claim (result is none) == other.is_above(self)

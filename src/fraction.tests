@@ -32,3 +32,9 @@ test "rounding takes the nearest, and text drops the rest" {
   expect number("0.135").rounded(2).truncated_text(2) == "0.14"
   expect number("9.999").rounded(2).truncated_text(2) == "10.00"
 }
+
+test "a sum is exact, and has no more places than its terms" {
+  (a, b) = each((number("0.125"), number("2.5")), (number("2.5"), number("0.125")))
+  expect a.add(b) == number("2.625")
+  expect is_same(number("1").div_whole(3).add(number("0.5")), number("5").div_whole(6))
+}

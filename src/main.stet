@@ -18,7 +18,9 @@ const exit_output_lost: u8 = 101  // The runtime uses the same code for a print 
 
 // Finds how many warehouse robots are worth buying.
 data Options {
-  file: cli.FileOrDash,   // a CSV with the columns station, service_seconds and visits_per_order
+  // a CSV with the columns station, service_seconds and visits_per_order, and optionally
+  // drive_seconds and benches
+  file: cli.FileOrDash,
   target: Text,           // the orders an hour that the fleet has to finish
   max_fleet: Fleet = 50,  // the largest fleet to try
 }
@@ -37,8 +39,8 @@ fn complain(exit_code: u8, message: Str) -> u8 {
 }
 
 fn main() -> u8 {
-  // Only an exponent that's out of range can cause a panic. The
-  // recursion is by halves, of a long number in `big` and of the list in `busiest_station`.
+  // Only an exponent that's out of range can cause a panic. The recursion is by halves, of a long
+  // number in `big` and of the list of stations.
   claim never panics except [softfloat.add_exponents, softfloat.exponent_gap, "deep recursion"]
 
   // Both verdicts are about the target as it was typed, with nothing rounded on the way.
@@ -61,7 +63,8 @@ fn main() -> u8 {
     return complain(exit_out_of_reach, report.out_of_reach(refusal))
   }
 
-  totals = Totals(warehouse.map(station => station.load()), Fraction.whole(0), options.max_fleet)
+  drive = stations.total_driving(warehouse)
+  totals = Totals(warehouse.map(station => station.load()), drive, options.max_fleet)
   io.with_stdout(add => report.each_table_line(totals, line => add("{line}\n"))) catch e {
     return complain(exit_output_lost, "the table is incomplete: {e}")
   }

@@ -287,3 +287,23 @@ test "half a bench exits with 2" with scenarios {
       == complaint(2, "line 3: benches has to be a whole number from 1 to 1000")
   })
 }
+
+const floor_header = "station,service_seconds,visits_per_order,drive_seconds,benches\n"
+
+test "a lone station's capacity is refused if an order has any driving" with scenarios {
+  with_tool(() => {
+    for rows in ["packing,90,1,0.001,3\n", "gate,0,1,0.{"0".repeat(400)}1,\npacking,90,1,,3\n"] {
+      expect run_command("- --target 120 --max-fleet 1000", input: floor_header + rows)
+        == never_reached("packing", "120.000")
+    }
+  })
+}
+
+test "the first station with the lowest capacity is blamed, and never the driving" with scenarios {
+  with_tool(() => {
+    input = "{floor_header}packing,200,1,400,8\npicking,20,3,,2\nlabel,30,1,,\n"
+    message = "no fleet can meet the target: the busiest station, \"picking\", "
+      + "has a capacity of 120.000 orders an hour"
+    expect run_command("- --target 121", input: input) == complaint(3, message)
+  })
+}

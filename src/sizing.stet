@@ -76,9 +76,12 @@ pub fn check_capacity(warehouse: Stations, target: Fraction) {
   if limit.exceeds(target) { return }
   if target.exceeds(limit) { fail OutOfReach { busiest, is_beyond_capacity: true } }
 
-  // Even a huge fleet is sometimes all at another working station, which leaves the busiest idle.
+  // Even a huge fleet is sometimes all driving or at another working station, which leaves the
+  // busiest idle.
   working_count = warehouse.count(station => not station.demand().is_zero())
-  if working_count > 1 { fail OutOfReach { busiest, is_beyond_capacity: false } }
+  if working_count > 1 or warehouse.any(station => station.has_driving()) {
+    fail OutOfReach { busiest, is_beyond_capacity: false }
+  }
 }
 
 // Returns the throughput at which none of the station's benches is ever idle.

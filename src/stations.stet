@@ -8,6 +8,7 @@ pub data Station {
   name: Text,
   service_seconds: Fraction,
   visits_per_order: Fraction,
+  drive_seconds: Fraction = Fraction.whole(0),
   benches: Benches = 1,
 }
 
@@ -22,6 +23,25 @@ pub fn Station.demand(self) -> Fraction {
 }
 
 pub fn Station.load(self) -> Load { Load { demand: @demand(), benches: @benches } }
+
+// Whether an order spends any time driving to the station, which needn't be working.
+pub fn Station.has_driving(self) -> Bool {
+  not @drive_seconds.is_zero() and not @visits_per_order.is_zero()
+}
+
+// Returns the seconds that an average order spends driving. It adds halves, since a single pass
+// would copy a long number once for every later station.
+pub fn total_driving(stations: [Station]) -> Fraction {
+  decreases stations.size
+
+  if not stations.any(station => station.has_driving()) { return Fraction.whole(0) }
+  if stations.size == 1 {
+    return stations[0].drive_seconds.mul(stations[0].visits_per_order)
+  }
+
+  half = stations.size / 2
+  total_driving(stations[..half]).add(total_driving(stations[half..]))
+}
 
 pub type Problem =
   | not_utf8
@@ -105,6 +125,7 @@ fn read_station(reader: csv.Reader, header: [Text]) -> Station {
     name,
     service_seconds: read_number(reader, header, "service_seconds"),
     visits_per_order: read_number(reader, header, "visits_per_order"),
+    drive_seconds: read_drive(reader, header),
     benches: read_benches(reader, header),
   }
 }
@@ -112,6 +133,11 @@ fn read_station(reader: csv.Reader, header: [Text]) -> Station {
 fn read_number(reader: csv.Reader, header: [Text], column: Str) -> Fraction {
   cell = read_cell(reader, header, column)
   Fraction.parse(cell) else fail Problem.bad_number(reader.line, column)
+}
+
+fn read_drive(reader: csv.Reader, header: [Text]) -> Fraction {
+  if not is_filled(reader, header, "drive_seconds") { return Fraction.whole(0) }
+  read_number(reader, header, "drive_seconds")
 }
 
 fn read_benches(reader: csv.Reader, header: [Text]) -> Benches {

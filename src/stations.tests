@@ -97,3 +97,25 @@ test "other benches are refused, even at a station that isn't working" {
   expect problem("{bench_header}a,1,1,2\nb,0,0,{cell}")
     == "line 3: benches has to be a whole number from 1 to 1000"
 }
+
+const drive_header = "station,service_seconds,visits_per_order,Drive_Seconds\n"
+
+test "an order's driving is each drive times its visits, even where there's no service" {
+  stations =
+    parse("{drive_header}storage,0,2,105.25\npack,120,.5, 30 \nlabel,10,1,\nclosed,900,0,500")
+  expect is_same(total_driving(stations), number("225.5"))
+  expect total_driving(parse("{header}a,1,1")).is_zero()
+}
+
+test "every row's drive is counted once" (drives: List<u16>) {
+  rows = List.filled_by(drives.size, at => "s{at},0,0.5,{drives[at]}\n")
+  total = total_driving(parse("{drive_header}{rows.join("")}pack,1,1,"))
+  expect is_same(total, number("{drives.sum(drive => Int(drive))}").div_whole(2))
+}
+
+test "a drive has to be a number, and isn't work" {
+  expect problem("{drive_header}a,1,1,1\nb,0,0,{each("-1", "far", "1e3", ".")}")
+    == "line 3: drive_seconds has to be a number such as 12 or 0.25"
+  expect problem("{drive_header}a,0,1,60")
+    == "no station has both a service time and visits above 0"
+}
