@@ -26,7 +26,13 @@ pub type Benches = Int where 1 <= it <= 1000
 pub data Load { demand: Fraction, benches: Benches }
 
 // G(n), for each n from 0 to the largest fleet. `exact` is the warehouse that they were made from.
-pub type Totals { by_fleet: List<Float>, station_count: Size, pub readonly exact: ProofOnly<Model> }
+pub type Totals {
+  by_fleet: List<Float>,
+  drive: Float,    // the seconds that an average order spends driving
+  service: Float,  // and being served, at all of the stations
+  station_count: Size,
+  pub readonly exact: ProofOnly<Model>,
+}
   claim @by_fleet.size > 1, are_totals_of(@by_fleet, @exact)
   claim every total in @by_fleet { total.value().numerator > 0 }
   claim @exact.has_work(), @exact.demands.size == @station_count
@@ -51,7 +57,8 @@ pub fn Totals.new(loads: [Load], drive: Fraction, largest_fleet: Fleet) -> Total
   claim result.largest_fleet() == largest_fleet
   claim result.exact == model_of(loads)
 
-  var by_fleet = driving_totals(Float.nearest(drive), largest_fleet)
+  rounded_drive = Float.nearest(drive)
+  var by_fleet = driving_totals(rounded_drive, largest_fleet), service = softfloat.zero
   spec exact = model_of(loads)
 
   for station, load in loads {
@@ -62,10 +69,17 @@ pub fn Totals.new(loads: [Load], drive: Fraction, largest_fleet: Fleet) -> Total
     factors = List.filled_by(min(load.benches, largest_fleet), ahead => nearest_factor(load, ahead))
     var by_ahead = List.filled(factors.size, softfloat.zero)
     add_station(edit by_fleet, factors, edit by_ahead)
+    service = service.add(factors[0])
   }
 
   proof no_total_is_zero(by_fleet, exact)
-  Totals { by_fleet, station_count: loads.size, exact: proof_only(exact) }
+  Totals {
+    by_fleet,
+    drive: rounded_drive,
+    service,
+    station_count: loads.size,
+    exact: proof_only(exact),
+  }
 }
 
 // With no stations yet, a fleet's only placement has every robot driving.
@@ -195,6 +209,26 @@ pub fn Totals.robots_in_line(self, fleet: Fleet) -> Fraction {
   (wait, pace) = (@wait_seconds(fleet), @seconds_between_orders(fleet))
   proof line_is_accurate(@exact, fleet, wait.value(), pace.value())
   wait.div(pace)
+}
+
+// How many robots are doing each thing, on average.
+pub data Whereabouts { driving: Fraction, being_served: Fraction, in_line: Fraction }
+
+pub fn Totals.whereabouts(self, fleet: Fleet) -> Whereabouts {
+  require fleet <= @largest_fleet()
+
+  Whereabouts {
+    driving: @robots_taken_by(@drive, fleet),
+    being_served: @robots_taken_by(@service, fleet),
+    in_line: @robots_in_line(fleet),
+  }
+}
+
+// Returns how many robots are in a part of an order that takes this long, by Little's law again.
+fn Totals.robots_taken_by(self, seconds: Float, fleet: Fleet) -> Fraction {
+  require fleet <= @largest_fleet()
+
+  seconds.ratio(softfloat.one).div(@seconds_between_orders(fleet))
 }
 
 // Each robot carries one order, so this is Little's law too.

@@ -81,6 +81,7 @@ test "with driving and benches, the figures are still those of every placement" 
   loads =
     others.map(((demand, benches)) => (Int(demand), Int(benches))) + [(Int(last.0), Int(last.1))]
   var all_weight = i128(0), busy_at_last = i128(0), in_line = i128(0)
+  var driving = i128(0), being_served = i128(0)
   places = loads + [(Int(drive), Int(fleet))]  // Every robot can drive at once.
   for placement in placements(places.size, fleet) {
     var product = 1, divisor = 1, waiting = 0
@@ -96,6 +97,8 @@ test "with driving and benches, the figures are still those of every placement" 
     all_weight += weight
     busy_at_last += weight * min(placement[others.size], last.1)
     in_line += weight * waiting
+    driving += weight * placement[loads.size]
+    for station, (_, benches) in loads { being_served += weight * min(placement[station], benches) }
   }
 
   totals =
@@ -103,6 +106,12 @@ test "with driving and benches, the figures are still those of every placement" 
   expect is_close(totals.seconds_between_orders(fleet), all_weight * last.0, busy_at_last)
   expect is_close(totals.robots_in_line(fleet), in_line, all_weight)
   expect is_close(totals.wait_seconds(fleet), in_line * last.0, busy_at_last)
+
+  robots = totals.whereabouts(fleet)
+  expect is_close(robots.driving, driving, all_weight)
+  expect is_close(robots.being_served, being_served, all_weight)
+  expect is_close(robots.in_line, in_line, all_weight)
+  expect is_close(robots.driving.add(robots.being_served).add(robots.in_line), fleet, 1)
 }
 
 // Every product of benches in use divides this, for up to 6 robots.

@@ -55,10 +55,11 @@ fn main() -> u8 {
     cli.invalid(program_name, "--target has to be a number above 0, such as 90.5")
   )
 
-  warehouse = stations.parse(io.reader_or_stdin(options.file.path()).read_all()) catch e {
+  listing = stations.parse(io.reader_or_stdin(options.file.path()).read_all()) catch e {
     return complain(exit_bad_input, "{e}")
   }
 
+  warehouse = listing.stations
   sizing.check_capacity(warehouse, target) catch refusal {
     return complain(exit_out_of_reach, report.out_of_reach(refusal))
   }
@@ -73,5 +74,6 @@ fn main() -> u8 {
     else return complain(exit_fleet_too_small, report.shortfall(totals))
 
   Console.print("\n{report.recommendation(totals, fleet)}")
+  if listing.has_floor_columns { Console.print(report.whereabouts(totals, fleet)) }
   0
 }

@@ -307,3 +307,146 @@ test "the first station with the lowest capacity is blamed, and never the drivin
     expect run_command("- --target 121", input: input) == complaint(3, message)
   })
 }
+
+test "driving takes more robots, and the last line says where they are" with scenarios {
+  with_tool(() => {
+    input = """
+      station,service_seconds,visits_per_order,drive_seconds
+      picking,8,3,60
+      packing east,50,0.6,50
+      packing west,55,0.4,60
+      charger,300,0.02,300
+
+      """
+    stdout = """
+      robots  orders/hour  wait/order (s)  robots in line
+           1       11.180           0.000           0.000
+           2       21.937           6.198           0.037
+           3       32.225          13.141           0.117
+           4       41.992          20.919           0.244
+           5       51.190          29.629           0.421
+           6       59.772          39.367           0.653
+           7       67.700          50.228           0.944
+           8       74.942          62.296           1.296
+           9       81.479          75.644           1.712
+          10       87.310          90.321           2.190
+          11       92.446         106.353           2.731
+          12       96.917         123.739           3.331
+          13      100.765         142.446           3.987
+          14      104.042         162.418           4.694
+
+      Recommended fleet: 13 robots, for 100.765 orders an hour.
+      Robots on average: 6.717 driving, 2.295 being served, 3.987 in line.
+
+      """
+    expect run_command("- --target 100 --max-fleet 14", input: input) == CommandResult { stdout }
+  })
+}
+
+test "benches share one line, and a drive counts where there's no service" with scenarios {
+  with_tool(() => {
+    input = """
+      station,service_seconds,visits_per_order,drive_seconds,benches
+      storage,0,2,105,
+      packing,120,1,30,4
+      label,10,1,,
+      closed,900,0,500,2
+
+      """
+    stdout = """
+      robots  orders/hour  wait/order (s)  robots in line
+           1        9.729           0.000           0.000
+           2       19.445           0.270           0.001
+           3       29.145           0.554           0.004
+           4       38.829           0.854           0.009
+           5       48.452           1.501           0.020
+           6       57.927           2.882           0.046
+           7       67.136           5.357           0.099
+           8       75.938           9.253           0.195
+           9       84.182          14.876           0.347
+          10       91.714          22.522           0.573
+          11       98.391          32.473           0.887
+          12      104.102          44.975           1.300
+          13      108.785          60.204           1.819
+          14      112.444          78.220           2.443
+
+      Recommended fleet: 14 robots, for 112.444 orders an hour.
+      Robots on average: 7.496 driving, 4.060 being served, 2.443 in line.
+
+      """
+    expect run_command("- --target 110 --max-fleet 14", input: input) == CommandResult { stdout }
+  })
+}
+
+test "a fleet with a bench for each robot meets its exact throughput" with scenarios {
+  with_tool(() => {
+    input = """
+      station,service_seconds,visits_per_order,drive_seconds,benches
+      picking,35,2,45,3
+      packing,110,1,90,1000
+
+      """
+    stdout = """
+      robots  orders/hour  wait/order (s)  robots in line
+           1       10.000           0.000           0.000
+           2       20.000           0.000           0.000
+           3       30.000           0.000           0.000
+           4       39.980           0.171           0.001
+           5       49.911           0.641           0.008
+
+      Recommended fleet: 3 robots, for 30.000 orders an hour.
+      Robots on average: 1.500 driving, 1.500 being served, 0.000 in line.
+
+      """
+    expect run_command("- --target 30 --max-fleet 5", input: input) == CommandResult { stdout }
+  })
+}
+
+test "a lone station with no driving reaches its capacity with a robot for each bench"
+    with scenarios {
+  with_tool(() => {
+    input = """
+      Benches,station,DRIVE_SECONDS,visits_per_order,service_seconds
+      3.0,packing,0,1,90
+      ,closed,60,0,20
+
+      """
+    stdout = """
+      robots  orders/hour  wait/order (s)  robots in line
+           1       40.000           0.000           0.000
+           2       80.000           0.000           0.000
+           3      120.000           0.000           0.000
+           4      120.000          30.000           1.000
+
+      Recommended fleet: 3 robots, for 120.000 orders an hour.
+      Robots on average: 0.000 driving, 3.000 being served, 0.000 in line.
+
+      """
+    expect run_command("- --target 120 --max-fleet 4", input: input) == CommandResult { stdout }
+  })
+}
+
+test "either new column adds the last line, and changes nothing else if it's blank" with scenarios {
+  with_tool(() => {
+    line = "Robots on average: 0.000 driving, 1.315 being served, 0.684 in line.\n"
+    for column in ["drive_seconds", " BENCHES "] {
+      input = "{column},{header},pick,10,2\n,pack,30,1\n"
+      expect run_command("- -t 90", input: input).stdout == run_command("in -t 90").stdout + line
+      expect run_command("- -t 110 -n 3", input: input) == run_command("in -t 110 -n 3")
+    }
+  })
+}
+
+// No Float equals 28.8 or 115.2.
+test "a whole number of robots isn't printed as just under itself" with scenarios {
+  with_tool(() => {
+    for fifths in 1..=8 {
+      printed =
+        run_command("- -t {125 * fifths}", input: "{floor_header}pack,28.8,1,115.2,50").stdout
+      expect printed.ends_with(
+        "Recommended fleet: {5 * fifths} robots, for {125 * fifths}.000 orders an hour.\n"
+          + "Robots on average: {4 * fifths}.000 driving, {fifths}.000 being served, 0.000 in line.\n"
+      )
+    }
+  })
+}

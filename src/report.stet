@@ -32,6 +32,13 @@ pub fn recommendation(totals: Totals, fleet: Fleet) -> Text {
   "Recommended fleet: {fleet.with_noun("robot", "robots")}, for {rate(totals.orders_per_hour(fleet))}."
 }
 
+pub fn whereabouts(totals: Totals, fleet: Fleet) -> Text {
+  robots = totals.whereabouts(fleet)
+  "Robots on average: {figure(without_noise(robots.driving))} driving, "
+    + "{figure(without_noise(robots.being_served))} being served, "
+    + "{figure(without_noise(robots.in_line))} in line."
+}
+
 pub fn shortfall(totals: Totals) -> Text {
   largest = totals.largest_fleet()
   "no fleet up to {largest} meets the target: the largest finishes "

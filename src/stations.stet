@@ -15,6 +15,9 @@ pub data Station {
 // If no station took any time, throughput would have no limit.
 pub type Stations = List<Station> where it.any(station => not station.demand().is_zero())
 
+// `has_floor_columns` is whether the header has drive_seconds or benches, whatever is in them.
+pub data Listing { stations: Stations, has_floor_columns: Bool }
+
 // Returns the seconds of service that the station gives to an average order.
 pub fn Station.demand(self) -> Fraction {
   claim result.value() == @service_seconds.value().times(@visits_per_order.value())
@@ -68,7 +71,7 @@ Problem is Shown {
 
 const columns: List<Text> = ["station", "service_seconds", "visits_per_order"]
 
-pub fn parse(input: [u8]) -> Stations {
+pub fn parse(input: [u8]) -> Listing {
   text = input.utf8() else fail Problem.not_utf8
 
   // A `named_reader` would refuse a blank row that's too short, or take one for the header.
@@ -83,7 +86,10 @@ pub fn parse(input: [u8]) -> Stations {
     stations.push(station)
   }
 
-  Stations.of(stations) else fail Problem.no_work
+  Listing {
+    stations: Stations.of(stations) else fail Problem.no_work,
+    has_floor_columns: header.has("drive_seconds") or header.has("benches"),
+  }
 }
 
 // Returns false if only blank rows are left.

@@ -2,20 +2,22 @@ import ./helpers { is_same, number }
 
 const header = "station,service_seconds,visits_per_order\n"
 
+fn listed(input: [u8]) -> Stations { parse(input).stations }
+
 fn problem(input: [u8]) -> Text {
   _ = parse(input) catch e { return "{e}" }
   "accepted"
 }
 
 test "stations are read in order" {
-  stations = parse("{header}pick,12,2.5\nclosed,40,0\n")
+  stations = listed("{header}pick,12,2.5\nclosed,40,0\n")
   expect stations.map(station => station.name) == ["pick", "closed"]
   expect is_same(stations[0].demand(), number("30")) and stations[1].demand().is_zero()
 }
 
 test "a spreadsheet's export is read" {
   input = "\u{feff}Visits_per_order,note, Station ,service_seconds\r\n .5 ,new,\"pack, east\",40\r\n,,,\r\n"
-  [station] = parse(input) else panic("there's one station")
+  [station] = listed(input) else panic("there's one station")
   expect station.name == "pack, east"
   expect is_same(station.service_seconds, number("40"))
   expect is_same(station.visits_per_order, number("0.5"))
@@ -23,7 +25,7 @@ test "a spreadsheet's export is read" {
 
 test "a blank row is ignored, wherever it is and however many cells it has" {
   blank = each("", "   ", "\t", ",", ",,", " , , , ")
-  stations = parse("{blank}\n{header}{blank}\npick,12,2.5\n{blank}\npack,40,1\n{blank}")
+  stations = listed("{blank}\n{header}{blank}\npick,12,2.5\n{blank}\npack,40,1\n{blank}")
   expect stations.map(station => station.name) == ["pick", "pack"]
   expect problem("{blank}\n{header}{blank}\n,1,1") == "line 4: the station has no name"
 }
@@ -74,9 +76,9 @@ test "damaged input never causes a panic" (position: u16, new_byte: u8?) {
 const bench_header = "station,service_seconds,visits_per_order, Benches\n"
 
 test "benches are a whole number, and 1 if they aren't given" {
-  stations = parse("{bench_header}a,1,1,\nb,1,1,\u{a0}\nc,1,1, 3.0 \nd,1,1,01.\ne,1,1,1000.000")
+  stations = listed("{bench_header}a,1,1,\nb,1,1,\u{a0}\nc,1,1, 3.0 \nd,1,1,01.\ne,1,1,1000.000")
   expect stations.map(station => Int(station.benches)) == [1, 1, 3, 1, 1000]
-  expect parse("{header}a,1,1")[0].benches == 1
+  expect listed("{header}a,1,1")[0].benches == 1
 }
 
 test "other benches are refused, even at a station that isn't working" {
@@ -102,14 +104,14 @@ const drive_header = "station,service_seconds,visits_per_order,Drive_Seconds\n"
 
 test "an order's driving is each drive times its visits, even where there's no service" {
   stations =
-    parse("{drive_header}storage,0,2,105.25\npack,120,.5, 30 \nlabel,10,1,\nclosed,900,0,500")
+    listed("{drive_header}storage,0,2,105.25\npack,120,.5, 30 \nlabel,10,1,\nclosed,900,0,500")
   expect is_same(total_driving(stations), number("225.5"))
-  expect total_driving(parse("{header}a,1,1")).is_zero()
+  expect total_driving(listed("{header}a,1,1")).is_zero()
 }
 
 test "every row's drive is counted once" (drives: List<u16>) {
   rows = List.filled_by(drives.size, at => "s{at},0,0.5,{drives[at]}\n")
-  total = total_driving(parse("{drive_header}{rows.join("")}pack,1,1,"))
+  total = total_driving(listed("{drive_header}{rows.join("")}pack,1,1,"))
   expect is_same(total, number("{drives.sum(drive => Int(drive))}").div_whole(2))
 }
 
