@@ -28,8 +28,9 @@ pub data Load { demand: Fraction, benches: Benches }
 // G(n), for each n from 0 to the largest fleet. `exact` is the warehouse that they were made from.
 pub type Totals {
   by_fleet: List<Float>,
-  drive: Float,    // the seconds that an average order spends driving
-  service: Float,  // and being served, at all of the stations
+  drive: Float,     // the seconds that an average order spends driving
+  service: Float,   // and being served, at all of the stations
+  alone: Fraction,  // a lone robot's time for an order, which every row of the table needs
   station_count: Size,
   pub readonly exact: ProofOnly<Model>,
 }
@@ -66,17 +67,30 @@ pub fn Totals.new(loads: [Load], drive: Fraction, largest_fleet: Fleet) -> Total
     invariant are_totals_of(by_fleet, exact.first(station))
 
     // No more benches can be in use than there are robots.
-    factors = List.filled_by(min(load.benches, largest_fleet), ahead => nearest_factor(load, ahead))
-    var by_ahead = List.filled(factors.size, softfloat.zero)
-    add_station(edit by_fleet, factors, edit by_ahead)
-    service = service.add(factors[0])
+    benches = min(load.benches, largest_fleet)
+    demand = Float.nearest(load.demand)
+    service = service.add(demand)
+    if benches == 1 {
+      // With arrays, the loop for a single bench stays in registers.
+      var by_ahead = [softfloat.zero]
+      add_station(edit by_fleet, [demand], edit by_ahead)
+    } else {
+      var by_ahead = List.filled(benches, softfloat.zero)
+      add_station(
+        edit by_fleet,
+        List.filled_by(benches, ahead => nearest_factor(load, ahead)),
+        edit by_ahead,
+      )
+    }
   }
 
   proof no_total_is_zero(by_fleet, exact)
+  alone = by_fleet[1].ratio(by_fleet[0])
   Totals {
     by_fleet,
     drive: rounded_drive,
     service,
+    alone,
     station_count: loads.size,
     exact: proof_only(exact),
   }
@@ -115,7 +129,7 @@ spec fn total_before(by_fleet: [Float], fleet: Int) -> Float {
 
 // `by_ahead[k]` is what the new total would be, if the fleet always found k other robots ahead of
 // it at this station. It starts as zeros, and is only kept for one fleet size at a time.
-fn add_station(edit by_fleet: [Float], factors: [Float], edit by_ahead: [Float]) {
+inline fn add_station(edit by_fleet: [Float], factors: [Float], edit by_ahead: [Float]) {
   require by_ahead.size == factors.size > 0
   claim never allocates
 
@@ -190,12 +204,12 @@ pub fn Totals.wait_seconds(self, fleet: Fleet) -> Fraction {
 
   // If there's a bench for each robot, these two differ only by their rounding, in either
   // direction.
-  (in_fleet, alone) = (@order_seconds(fleet), @order_seconds(1))
+  in_fleet = @order_seconds(fleet)
   noise = headroom(2 * (@station_count + 3 * fleet))
-  if not in_fleet.exceeds(alone.mul(noise)) { return Fraction.whole(0) }
+  if not in_fleet.exceeds(@alone.mul(noise)) { return Fraction.whole(0) }
 
-  wait = in_fleet.checked_sub(alone) else panic("the headroom is at least 1")
-  proof wait_is_accurate(@exact, fleet, wait.value(), alone.value(), in_fleet.value())
+  wait = in_fleet.checked_sub(@alone) else panic("the headroom is at least 1")
+  proof wait_is_accurate(@exact, fleet, wait.value(), @alone.value(), in_fleet.value())
   wait
 }
 
