@@ -5,21 +5,23 @@ import resource
 import subprocess
 
 DIGITS = "3" * 300_000
+HEADER = "station,service_seconds,visits_per_order"
+FLOOR_HEADER = HEADER + ",drive_seconds,benches"
 MANY_STATIONS = [f"s{index},2,2" for index in range(100_000)]
 
 
-def cpu_seconds(stations):
-    listing = "\n".join(["station,service_seconds,visits_per_order", *stations])
-    command = [os.environ["PROGRAM"], "-", "--target=0.001", "--max-fleet=1"]
+def cpu_seconds(stations, header, largest_fleet=1):
+    listing = "\n".join([header, *stations])
+    command = [os.environ["PROGRAM"], "-", "--target=0.001", f"--max-fleet={largest_fleet}"]
     before = resource.getrusage(resource.RUSAGE_CHILDREN).ru_utime
     subprocess.run(command, input=listing, text=True, stdout=subprocess.DEVNULL, check=True)
     return resource.getrusage(resource.RUSAGE_CHILDREN).ru_utime - before
 
 
-def check(numbers, position):
+def check(numbers, position, header=HEADER, others=MANY_STATIONS):
     long_station = "long," + numbers.replace("…", DIGITS)
-    apart = cpu_seconds([long_station]) + cpu_seconds(MANY_STATIONS)
-    together = cpu_seconds(MANY_STATIONS[:position] + [long_station] + MANY_STATIONS[position:])
+    apart = cpu_seconds([long_station], header) + cpu_seconds(others, header)
+    together = cpu_seconds(others[:position] + [long_station] + others[position:], header)
     assert together <= 10 * apart + 1, (
         f"{numbers} at row {position:,} took {together:.1f} s, and its parts took {apart:.1f} s"
     )
@@ -29,3 +31,15 @@ def check(numbers, position):
 for numbers in ["30.…,1", "30,1.…", "0.…,1", "1,0.…"]:
     for position in [0, len(MANY_STATIONS) // 2, len(MANY_STATIONS)]:
         check(numbers, position)
+
+# A long number is part of an order's driving, which every station adds to.
+for numbers in ["30,1,5.…,3", "30,1.…,5,3"]:
+    for position in [0, len(MANY_STATIONS)]:
+        check(numbers, position, FLOOR_HEADER, [f"{station},0.25,2" for station in MANY_STATIONS])
+
+# Nor is a long drive paid for again for every robot, even if it's tiny.
+for drive in ["5." + DIGITS, "0." + "0" * len(DIGITS) + "1"]:
+    long, short = [f"long,30,1,{drive},3"], ["short,30,1,5,3"]
+    apart = cpu_seconds(long, FLOOR_HEADER) + cpu_seconds(short, FLOOR_HEADER, 100_000)
+    together = cpu_seconds(long, FLOOR_HEADER, 100_000)
+    assert together <= 10 * apart + 1, f"it took {together:.1f} s, and its parts took {apart:.1f} s"

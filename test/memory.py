@@ -12,13 +12,14 @@ BYTES_PER_STATION = 512
 SLACK = 4 << 20  # Memory may be handed out in pages of 2 MB.
 
 
-def peak_bytes(stations, largest_fleet):
+def peak_bytes(stations, largest_fleet, benches=None):
     with open("stations.csv", "w") as listing:
-        listing.write("station,service_seconds,visits_per_order\n")
-        listing.writelines(f"s{index},14.4,2\n" for index in range(stations))
+        columns, cells = (",drive_seconds,benches", f",7.5,{benches}") if benches else ("", "")
+        listing.write(f"station,service_seconds,visits_per_order{columns}\n")
+        listing.writelines(f"s{index},14.4,2{cells}\n" for index in range(stations))
 
     program = os.environ["PROGRAM"]
-    command = [program, "stations.csv", "--target=0.001", f"--max-fleet={largest_fleet}"]
+    command = [program, "stations.csv", "--target=0.0001", f"--max-fleet={largest_fleet}"]
     discard_output = (os.POSIX_SPAWN_OPEN, 1, os.devnull, os.O_WRONLY, 0)
     child = os.posix_spawn(program, command, os.environ, file_actions=[discard_output])
     _, status, usage = os.wait4(child, 0)
@@ -26,8 +27,8 @@ def peak_bytes(stations, largest_fleet):
     return usage.ru_maxrss * (1 if sys.platform == "darwin" else 1024)
 
 
-def check(stations, largest_fleet):
-    growth = peak_bytes(stations, largest_fleet) - peak_bytes(1, 1)
+def check(stations, largest_fleet, benches=None):
+    growth = peak_bytes(stations, largest_fleet, benches) - peak_bytes(1, 1)
     limit = BYTES_PER_FLEET_SIZE * largest_fleet + BYTES_PER_STATION * stations + SLACK
     assert growth <= limit, (
         f"{stations:,} stations and {largest_fleet:,} robots took {growth:,} bytes, over {limit:,}"
@@ -37,3 +38,7 @@ def check(stations, largest_fleet):
 check(stations=1000, largest_fleet=20_000)  # Totals for each station would take 320 MB.
 check(stations=2, largest_fleet=2_000_000)  # One more copy of the totals would take 32 MB.
 check(stations=100_000, largest_fleet=1)
+
+check(stations=2, largest_fleet=20_000, benches=1000)  # Totals for each bench would take 320 MB.
+check(stations=2, largest_fleet=2_000_000, benches=3)
+check(stations=100_000, largest_fleet=1, benches=1000)
