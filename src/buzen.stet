@@ -36,7 +36,7 @@ pub type Totals {
 }
   claim @by_fleet.size > 1, are_totals_of(@by_fleet, @exact)
   claim every total in @by_fleet { total.value().numerator > 0 }
-  claim @exact.has_work(), @exact.demands.size == @station_count
+  claim @exact.has_work(), @exact.stations.size == @station_count
 
 spec fn are_totals_of(by_fleet: [Float], exact: Model) -> Bool {
   every fleet in 0..by_fleet.size { is_total_of(by_fleet[fleet], exact, fleet) }
@@ -48,19 +48,24 @@ spec fn is_total_of(total: Float, exact: Model, fleet: Int) -> Bool {
 
 // The most times that a weight is rounded on its way into a total. Each station takes a sum, and
 // each robot takes a demand, a product and a sum.
-pub spec fn roundings(exact: Model, fleet: Int) -> Int { exact.demands.size + 3 * fleet }
+pub spec fn roundings(exact: Model, fleet: Int) -> Int { exact.stations.size + 3 * fleet }
 
-spec fn model_of(loads: [Load]) -> Model { Model.of(loads.map(load => load.demand.value())) }
+spec fn model_of(loads: [Load], drive: Fraction) -> Model {
+  Model.of(
+    loads.map(load => model.Load { demand: load.demand.value(), benches: load.benches }),
+    drive.value(),
+  )
+}
 
 // `drive` is the seconds that an average order spends driving.
 pub fn Totals.new(loads: [Load], drive: Fraction, largest_fleet: Fleet) -> Totals {
   require loads.any(load => not load.demand.is_zero())
   claim result.largest_fleet() == largest_fleet
-  claim result.exact == model_of(loads)
+  claim result.exact == model_of(loads, drive)
 
   rounded_drive = Float.nearest(drive)
   var by_fleet = driving_totals(rounded_drive, largest_fleet), service = softfloat.zero
-  spec exact = model_of(loads)
+  spec exact = model_of(loads, drive)
 
   for station, load in loads {
     // The totals are those of a warehouse that has only the stations so far.

@@ -35,7 +35,9 @@ spec fn demand_of(station: Station) -> Rational {
 }
 
 spec fn model_of(warehouse: [Station]) -> Model {
-  Model.of(warehouse.map(station => demand_of(station)))
+  loads =
+    warehouse.map(station => model.Load { demand: demand_of(station), benches: station.benches })
+  Model.of(loads, stations.driving_of(warehouse))
 }
 
 spec fn is_busier(a: Station, b: Station) -> Bool {
@@ -69,8 +71,6 @@ pub fn check_capacity(warehouse: Stations, target: Fraction) {
   prove every station in warehouse {
     if is_overloaded(station, target) { is_overloaded(busiest, target) }
   }
-
-  proof busiest_decides(warehouse, busiest, target.value())
 
   limit = capacity(busiest)
   if limit.exceeds(target) { return }

@@ -3,6 +3,7 @@ import csv
 import unicode
 import ./buzen { Benches, Load }
 import ./fraction { Fraction }
+import ./rational { Rational }
 
 pub data Station {
   name: Text,
@@ -30,6 +31,13 @@ pub fn Station.load(self) -> Load { Load { demand: @demand(), benches: @benches 
 // Whether an order spends any time driving to the station, which needn't be working.
 pub fn Station.has_driving(self) -> Bool {
   not @drive_seconds.is_zero() and not @visits_per_order.is_zero()
+}
+
+// The sum of each drive times its visits.
+pub spec fn driving_of(stations: [Station]) -> Rational {
+  last = stations.last() else return Rational.whole(0)
+  driving_of(stations[..stations.size - 1])
+    .plus(last.drive_seconds.value().times(last.visits_per_order.value()))
 }
 
 // Returns the seconds that an average order spends driving. It adds halves, since a single pass

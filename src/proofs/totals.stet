@@ -1,82 +1,6 @@
 // Lemmas that the computed totals stay close to the model's.
 part of buzen
 
-proof fn start_is_exact(by_fleet: [Float], exact: Model) {
-  require exact.demands.is_empty()
-  require every fleet, total in by_fleet {
-    total == if fleet == 0 { softfloat.one } else { softfloat.zero }
-  }
-
-  claim are_totals_of(by_fleet, exact)
-
-  prove every fleet in 0..by_fleet.size { is_total_of(by_fleet[fleet], exact, fleet) } by {
-    softfloat.constants_are_exact()
-  }
-}
-
-proof fn station_keeps_accuracy(
-  before: [Float],
-  after: [Float],
-  demand: Float,
-  exact: Model,
-  station: Int,
-) {
-  require 0 <= station < exact.demands.size, before.size == after.size
-  require demand.value().is_within(1, exact.demand(station))
-  require are_totals_of(before, exact.first(station))
-  require every fleet in 0..after.size {
-    is_step(after[fleet], before[fleet], demand, total_before(after, fleet))
-  }
-
-  claim are_totals_of(after, exact.first(station + 1))
-
-  prove every fleet in 0..after.size {
-    is_total_of(after[fleet], exact.first(station + 1), fleet)
-  } by {
-    fleet_keeps_accuracy(before, after, demand, exact, station, fleet)
-  }
-}
-
-proof fn fleet_keeps_accuracy(
-  before: [Float],
-  after: [Float],
-  demand: Float,
-  exact: Model,
-  station: Int,
-  fleet: Int,
-) {
-  require 0 <= station < exact.demands.size, before.size == after.size, 0 <= fleet < after.size
-  require demand.value().is_within(1, exact.demand(station))
-  require are_totals_of(before, exact.first(station))
-  require every at in 0..after.size {
-    is_step(after[at], before[at], demand, total_before(after, at))
-  }
-
-  decreases fleet
-  claim is_total_of(after[fleet], exact.first(station + 1), fleet)
-
-  if fleet > 0 {
-    fleet_keeps_accuracy(before, after, demand, exact, station, fleet - 1)
-  }
-
-  (without, added) = (exact.first(station), exact.first(station + 1))
-  exact_demand = exact.demand(station)
-  error = roundings(without, fleet)
-  error_of_step(
-    after[fleet],
-    before[fleet],
-    demand,
-    total_before(after, fleet),
-    error,
-    without.total(fleet),
-    exact_demand,
-    added.total(fleet - 1),
-  )
-  model.totals_follow_recurrence(exact, station, fleet)
-  sum = without.total(fleet).plus(exact_demand.times(added.total(fleet - 1)))
-  rational.errors_add_up(after[fleet].value(), error + 1, sum, 0, added.total(fleet))
-}
-
 proof fn error_of_step(
   after: Float,
   before: Float,
