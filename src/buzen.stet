@@ -37,6 +37,13 @@ pub type Totals {
   claim @by_fleet.size > 1, are_totals_of(@by_fleet, @exact)
   claim every total in @by_fleet { total.value().numerator > 0 }
   claim @exact.has_work(), @exact.stations.size == @station_count
+  claim @drive.value().is_within(1, @exact.seconds(@exact.drive))
+  claim is_service_of(@service, @exact)
+  claim @alone.value().is_within(2 * roundings(@exact, 1), @exact.order_seconds(1))
+
+spec fn is_service_of(service: Float, exact: Model) -> Bool {
+  service.value().is_within(exact.stations.size + 1, exact.seconds(exact.service()))
+}
 
 spec fn are_totals_of(by_fleet: [Float], exact: Model) -> Bool {
   every fleet in 0..by_fleet.size { is_total_of(by_fleet[fleet], exact, fleet) }
@@ -47,7 +54,8 @@ spec fn is_total_of(total: Float, exact: Model, fleet: Int) -> Bool {
 }
 
 // The most times that a weight is rounded on its way into a total. Each station takes a sum, and
-// each robot takes a demand, a product and a sum.
+// each robot takes a factor, a product and a sum. One that's driving takes a drive, a quotient and
+// a product.
 pub spec fn roundings(exact: Model, fleet: Int) -> Int { exact.stations.size + 3 * fleet }
 
 spec fn model_of(loads: [Load], drive: Fraction) -> Model {
@@ -66,31 +74,34 @@ pub fn Totals.new(loads: [Load], drive: Fraction, largest_fleet: Fleet) -> Total
   rounded_drive = Float.nearest(drive)
   var by_fleet = driving_totals(rounded_drive, largest_fleet), service = softfloat.zero
   spec exact = model_of(loads, drive)
+  proof {
+    softfloat.constants_are_exact()
+    conversion_is_accurate(rounded_drive, drive.value(), exact.seconds(exact.drive))
+    start_is_accurate(by_fleet, rounded_drive, exact.first(0))
+  }
 
   for station, load in loads {
     // The totals are those of a warehouse that has only the stations so far.
     invariant are_totals_of(by_fleet, exact.first(station))
+    invariant is_service_of(service, exact.first(station))
 
-    // No more benches can be in use than there are robots.
-    benches = min(load.benches, largest_fleet)
+    spec added = exact.first(station + 1)
+    spec service_before = service
     demand = Float.nearest(load.demand)
     service = service.add(demand)
-    if benches == 1 {
-      // With arrays, the loop for a single bench stays in registers.
-      var by_ahead = [softfloat.zero]
-      add_station(edit by_fleet, [demand], edit by_ahead)
-    } else {
-      var by_ahead = List.filled(benches, softfloat.zero)
-      add_station(
-        edit by_fleet,
-        List.filled_by(benches, ahead => nearest_factor(load, ahead)),
-        edit by_ahead,
-      )
+    proof {
+      prove added.first(station) == exact.first(station) and is_last_station(load, added)
+      service_keeps_accuracy(service_before, demand, service, load, added)
     }
+
+    add_load(edit by_fleet, load, demand, proof_only(added))
   }
 
+  proof model_has_work(loads, drive)
+  prove exact.first(loads.size) == exact
   proof no_total_is_zero(by_fleet, exact)
   alone = by_fleet[1].ratio(by_fleet[0])
+  proof pace_is_accurate(by_fleet, exact, 1, alone.value())
   Totals {
     by_fleet,
     drive: rounded_drive,
@@ -101,9 +112,22 @@ pub fn Totals.new(loads: [Load], drive: Fraction, largest_fleet: Fleet) -> Total
   }
 }
 
+// Whether `after` is drive / fleet * one_fewer, with both operations rounded to nearest.
+spec fn is_driving_step(after: Float, drive: Float, fleet: Int, one_fewer: Float) -> Bool {
+  opaque
+
+  fleet > 0 and any factor: Float {
+    softfloat.is_nearest_to(factor, drive.value().over(Rational.whole(fleet)))
+      and softfloat.is_nearest_product(after, factor, one_fewer)
+  }
+}
+
 // With no stations yet, a fleet's only placement has every robot driving.
 fn driving_totals(drive: Float, largest_fleet: Fleet) -> List<Float> {
-  claim result.size == largest_fleet + 1
+  claim result.size == largest_fleet + 1, result[0] == softfloat.one
+  claim every fleet in 1..result.size {
+    is_driving_step(result[fleet], drive, fleet, result[fleet - 1])
+  }
 
   var by_fleet = List.filled(largest_fleet + 1, softfloat.one)
   for fleet in 1..by_fleet.size {
@@ -113,9 +137,33 @@ fn driving_totals(drive: Float, largest_fleet: Fleet) -> List<Float> {
   by_fleet
 }
 
-// Returns the factor of a robot that finds `ahead` others at the station, and a free bench.
-fn nearest_factor(load: Load, ahead: Size) -> Float {
-  Float.nearest(load.demand.div_whole(ahead + 1))
+// Adds the last of `exact`'s stations to the totals of the others.
+fn add_load(edit by_fleet: [Float], load: Load, demand: Float, exact: ProofOnly<Model>) {
+  require by_fleet.size > 1
+  proved require is_last_station(load, exact), are_totals_before_last(by_fleet, exact)
+  proved require softfloat.is_nearest_to(demand, load.demand.value())
+  claim are_totals_of(by_fleet, exact)
+
+  // No more benches can be in use than there are robots.
+  benches = min(load.benches, by_fleet.size - 1)
+  if benches == 1 {
+    // With arrays, the loop for a single bench stays in registers.
+    var by_ahead = [softfloat.zero]
+    proof factor_is_accurate(demand, load, 0, exact)
+    add_station(edit by_fleet, [demand], edit by_ahead, exact)
+    return
+  }
+
+  var factors = List<Float>(), by_ahead = List.filled(benches, softfloat.zero)
+  for ahead in 0..benches {
+    invariant factors.size == ahead and are_factors_of(factors, exact)
+
+    factor = Float.nearest(load.demand.div(Fraction.whole(u64(ahead + 1))))
+    proof factor_is_accurate(factor, load, ahead, exact)
+    factors.push(factor)
+  }
+
+  add_station(edit by_fleet, factors, edit by_ahead, exact)
 }
 
 // Whether `after` is before + factor * one_fewer, with both operations rounded to nearest.
@@ -128,18 +176,37 @@ spec fn is_step(after: Float, before: Float, factor: Float, one_fewer: Float) ->
   }
 }
 
-spec fn total_before(by_fleet: [Float], fleet: Int) -> Float {
-  by_fleet.get(fleet - 1) else softfloat.zero
-}
-
-// `by_ahead[k]` is what the new total would be, if the fleet always found k other robots ahead of
-// it at this station. It starts as zeros, and is only kept for one fleet size at a time.
-inline fn add_station(edit by_fleet: [Float], factors: [Float], edit by_ahead: [Float]) {
+// `factors[k]` is for a robot that finds k others ahead of it at this station, and `by_ahead[k]` is
+// what the new total would be if the whole fleet did. That's only kept for one fleet size at a
+// time.
+inline fn add_station(
+  edit by_fleet: [Float],
+  factors: [Float],
+  edit by_ahead: [Float],
+  exact: ProofOnly<Model>,
+) {
   require by_ahead.size == factors.size > 0
+  proved require are_totals_before_last(by_fleet, exact), are_factors_of(factors, exact)
+  proved require factors.size == min(last_station(exact).benches, by_fleet.size - 1)
+  proved require every total in by_ahead { total.is_zero() }
+  claim are_totals_of(by_fleet, exact)
   claim never allocates
 
-  for edit total in by_fleet {
+  for fleet, edit total in by_fleet {
+    invariant every done in 0..fleet { is_total_of(by_fleet[done], exact, done) }
+    invariant are_totals_behind(by_ahead, exact, fleet - 1, by_fleet.size - 1)
+
+    spec before = by_ahead
     add_robot(edit by_ahead, factors, total)
+    proof robot_keeps_accuracy(
+      before,
+      by_ahead,
+      factors,
+      total,
+      exact,
+      fleet,
+      (old by_fleet).size - 1,
+    )
     total = by_ahead[0]
   }
 }
@@ -272,6 +339,6 @@ fn Totals.seconds_between_orders(self, fleet: Fleet) -> Fraction {
   claim result.value().numerator > 0
 
   pace = @by_fleet[fleet].ratio(@by_fleet[fleet - 1])
-  proof pace_is_accurate(self, fleet, pace.value())
+  proof pace_is_accurate(@by_fleet, @exact, fleet, pace.value())
   pace
 }

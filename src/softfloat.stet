@@ -182,6 +182,7 @@ pub fn Float.div_whole(self, divisor: Int) -> Float {
 
   if @is_zero() { return zero }
   quotient = Float.nearest(Fraction.whole(@significand).div_whole(divisor))
+  proof quotient_keeps_its_rounding(self, divisor, quotient)
   Float { ..quotient, exponent: add_exponents(quotient.exponent, @exponent) }
 }
 

@@ -28,7 +28,7 @@ spec fn Model.ticks_in(self, amount: Amount) -> Int {
   }
 }
 
-proof fn service_splits(exact: Model) {
+pub proof fn service_splits(exact: Model) {
   require exact.stations.size > 0
 
   spec last = exact.stations.size - 1

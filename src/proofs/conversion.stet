@@ -131,3 +131,23 @@ proof fn whole_is_a_significand(number: Rational, exponent: Int, scaled: Fractio
   exact = scaled.value()
   prove top_bit * exact.denominator <= exact.numerator < (1 << 64) * exact.denominator
 }
+
+// Dividing just the significand rounds as dividing the whole Float would.
+proof fn quotient_keeps_its_rounding(dividend: Float, divisor: Int, quotient: Float) {
+  require divisor > 0, dividend.significand != 0
+
+  spec small = Rational.whole(dividend.significand).over(Rational.whole(divisor))
+
+  require is_nearest_to(quotient, small)
+
+  spec exact = dividend.value().over(Rational.whole(divisor))
+  spec scaled = exact.times(Rational.power_of_two(-(quotient.exponent + dividend.exponent)))
+  claim quotient.significand != 0, rounds_to_significand(scaled, quotient.significand)
+
+  exponents_add(quotient.exponent, dividend.exponent)
+  rounding_ignores_terms(
+    quotient.significand,
+    small.times(Rational.power_of_two(-quotient.exponent)),
+    scaled,
+  )
+}

@@ -1,12 +1,12 @@
 // Lemmas that carry the totals' accuracy over to the figures.
 part of buzen
 
-proof fn pace_is_accurate(totals: Totals, fleet: Int, pace: Rational) {
-  require 1 <= fleet < totals.by_fleet.size
+proof fn pace_is_accurate(by_fleet: [Float], exact: Model, fleet: Int, pace: Rational) {
+  require 1 <= fleet < by_fleet.size, exact.has_work(), are_totals_of(by_fleet, exact)
+  require every each in by_fleet { each.value().numerator > 0 }
 
-  spec exact = totals.exact
-  spec total = totals.by_fleet[fleet].value()
-  spec fewer = totals.by_fleet[fleet - 1].value()
+  spec total = by_fleet[fleet].value()
+  spec fewer = by_fleet[fleet - 1].value()
   spec error = roundings(exact, fleet) + roundings(exact, fleet - 1)
 
   require pace.is_same_as(total.over(fewer))

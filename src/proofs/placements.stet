@@ -245,29 +245,20 @@ pub proof fn driving_follows_recurrence(exact: Model, robots: Int) {
   scale_grows(exact, robots, 0, 0)
 }
 
-pub proof fn totals_follow_recurrence(exact: Model, station: Int, robots: Int, ahead: Int) {
-  require 0 <= station < exact.stations.size, robots >= 0, ahead >= 0
+pub proof fn totals_follow_recurrence(exact: Model, robots: Int, ahead: Int) {
+  require exact.stations.size > 0, robots >= 0, ahead >= 0
 
-  spec added = exact.first(station + 1)
-  spec factor = exact.seconds(exact.stations[station].factor(ahead))
-  spec with_robot_there = factor.times(added.total_behind(robots - 1, ahead + 1))
-  claim exact.first(station)
-    .total(robots)
-    .plus(with_robot_there)
-    .is_same_as(added.total_behind(robots, ahead))
+  spec last = exact.stations.size - 1
+  spec without = exact.first(last).total(robots)
+  spec factor = exact.seconds(exact.stations[last].factor(ahead))
+  spec fewer = exact.total_behind(robots - 1, ahead + 1)
+  claim without.plus(factor.times(fewer)).is_same_as(exact.total_behind(robots, ahead))
 
-  total_weight_splits(added, robots, ahead)
-  weighted_sum_starts(added, :one, robots - 1, ahead + 1)
-  prove added.first(station) == exact.first(station)
+  total_weight_splits(exact, robots, ahead)
+  weighted_sum_starts(exact, :one, robots - 1, ahead + 1)
   if robots == 0 { return }
-  scale_grows(added, robots, ahead, ahead + 1)
-  scales_cancel(
-    exact.first(station).total(robots),
-    factor,
-    added.total_behind(robots - 1, ahead + 1),
-    added.total_behind(robots, ahead),
-    robots,
-  )
+  scale_grows(exact, robots, ahead, ahead + 1)
+  scales_cancel(without, factor, fewer, exact.total_behind(robots, ahead), robots)
 }
 
 proof fn scales_cancel(
