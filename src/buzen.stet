@@ -270,15 +270,23 @@ pub fn Totals.wait_seconds(self, fleet: Fleet) -> Fraction {
   spec order_time = @exact.order_seconds(fleet)
   claim result.value().is_within_at_scale(8 * error, @exact.wait_seconds(fleet), order_time)
 
-  // `robots_in_line` needs the same limit in this form.
-  claim result.is_zero()
-    or result.value().plus(@exact.order_seconds(1)).is_within(4 * error, order_time)
+  claim if @exact.has_benches_for(fleet) { result.is_zero() }
 
-  // If there's a bench for each robot, these two differ only by their rounding, in either
-  // direction.
+  // `robots_in_line` needs the limit in this form.
+  claim result.value()
+    .plus(@exact.order_seconds(1))
+    .is_within(if result.is_zero() { 8 * error } else { 4 * error }, order_time)
+
+  // If nobody waits, the two times still differ by their rounding, in either direction. So a
+  // difference that rounding could explain isn't a wait.
   in_fleet = @order_seconds(fleet)
   noise = headroom(2 * (@station_count + 3 * fleet))
-  if not in_fleet.exceeds(@alone.mul(noise)) { return Fraction.whole(0) }
+  longest_alone = @alone.mul(noise)
+  proof headroom_covers_a_lone_robot(@exact, fleet, @alone.value(), in_fleet.value(), noise.value())
+  if not in_fleet.exceeds(longest_alone) {
+    proof lost_wait_is_small(@exact, fleet, longest_alone.value(), in_fleet.value())
+    return Fraction.whole(0)
+  }
 
   wait = in_fleet.checked_sub(@alone) else panic("the headroom is at least 1")
   proof wait_is_accurate(@exact, fleet, wait.value(), @alone.value(), in_fleet.value())
@@ -291,6 +299,10 @@ pub fn Totals.robots_in_line(self, fleet: Fleet) -> Fraction {
   spec error = roundings(@exact, fleet)
   claim result.value()
     .is_within_at_scale(16 * error, @exact.robots_in_line(fleet), Rational.whole(fleet))
+  claim if @exact.has_benches_for(fleet) { result.is_zero() }
+
+  // `whereabouts` needs the limit in this form.
+  claim result.value().plus(out_of_line(@exact, fleet)).is_within(12 * error, Rational.whole(fleet))
 
   (wait, pace) = (@wait_seconds(fleet), @seconds_between_orders(fleet))
   proof line_is_accurate(@exact, fleet, wait.value(), pace.value())
@@ -303,18 +315,57 @@ pub data Whereabouts { driving: Fraction, being_served: Fraction, in_line: Fract
 pub fn Totals.whereabouts(self, fleet: Fleet) -> Whereabouts {
   require fleet <= @largest_fleet()
 
-  Whereabouts {
-    driving: @robots_taken_by(@drive, fleet),
-    being_served: @robots_taken_by(@service, fleet),
+  spec error = roundings(@exact, fleet)
+  claim result.driving.value().is_within(3 * error, @exact.robots_driving(fleet))
+  claim result.being_served.value().is_within(3 * error, @exact.robots_being_served(fleet))
+  claim result.in_line == @robots_in_line(fleet)
+
+  // Every robot is counted once.
+  claim result.in_line.value()
+    .plus(result.driving.value().plus(result.being_served.value()))
+    .is_within(15 * error, Rational.whole(fleet))
+
+  // These are Little's law again.
+  pace = @seconds_between_orders(fleet)
+  (drive, service) = (@drive.ratio(softfloat.one), @service.ratio(softfloat.one))
+  robots = Whereabouts {
+    driving: drive.div(pace),
+    being_served: service.div(pace),
     in_line: @robots_in_line(fleet),
   }
-}
 
-// Returns how many robots are in a part of an order that takes this long, by Little's law again.
-fn Totals.robots_taken_by(self, seconds: Float, fleet: Fleet) -> Fraction {
-  require fleet <= @largest_fleet()
+  proof {
+    model.robots_follow_the_pace(@exact, fleet)
+    part_is_accurate(
+      @exact,
+      fleet,
+      @drive,
+      1,
+      drive.value(),
+      @exact.drive,
+      pace.value(),
+      @exact.robots_driving(fleet),
+    )
+    part_is_accurate(
+      @exact,
+      fleet,
+      @service,
+      @station_count + 1,
+      service.value(),
+      @exact.service(),
+      pace.value(),
+      @exact.robots_being_served(fleet),
+    )
+    parts_add_up(
+      @exact,
+      fleet,
+      robots.driving.value(),
+      robots.being_served.value(),
+      robots.in_line.value(),
+    )
+  }
 
-  seconds.ratio(softfloat.one).div(@seconds_between_orders(fleet))
+  robots
 }
 
 // Each robot carries one order, so this is Little's law too.

@@ -198,7 +198,17 @@ pub proof fn waiting_and_service_add_up(exact: Model, robots: Int) {
       - (exact.drive + exact.service()) * robots * exact.all_weight(robots - 1)
 }
 
-pub proof fn lone_robot_never_waits(exact: Model) {
+pub proof fn driving_and_service_add_up(exact: Model, robots: Int) {
+  require exact.has_work(), robots >= 1
+  claim exact.robots_driving(robots)
+    .plus(exact.robots_being_served(robots))
+    .is_same_as(exact.order_seconds(1).over(exact.seconds_between_orders(robots)))
+
+  moving_robots_weigh(exact, robots)
+  lone_robot_never_waits(exact)
+}
+
+proof fn lone_robot_never_waits(exact: Model) {
   require exact.has_work()
   claim exact.order_seconds(1) == exact.seconds(exact.drive + exact.service())
 

@@ -118,6 +118,64 @@ pub proof fn error_of_part(
   )
 }
 
+// This is `error_of_part`, for a part that came out as 0.
+pub proof fn error_of_lost_part(
+  part: Rational,
+  k: Int,
+  exact_part: Rational,
+  rest: Rational,
+  whole: Rational,
+) {
+  require part.numerator == 0,
+    part.plus(rest).is_within(k, whole),
+    exact_part.plus(rest).is_same_as(whole)
+  claim part.is_within_at_scale(k, exact_part, whole)
+
+  errors_add_up(rest, 0, part.plus(rest), k, whole)
+  gap = whole.numerator * rest.denominator - rest.numerator * whole.denominator
+  prove gap * exact_part.denominator == exact_part.numerator * whole.denominator * rest.denominator
+  bound_in_other_terms(
+    gap * (1 << 64),
+    k,
+    whole.numerator * rest.denominator,
+    1,
+    whole.numerator * rest.denominator * exact_part.denominator,
+    exact_part.denominator,
+  )
+  (lost, allowed) = (
+    exact_part.numerator * whole.denominator * (1 << 64),
+    k * whole.numerator * exact_part.denominator,
+  )
+  scaling_keeps_order(lost, allowed, rest.denominator)
+  mul_monotonic(lost, allowed, part.denominator)
+}
+
+pub proof fn part_is_at_most_whole(other: Rational, part: Rational, whole: Rational) {
+  require other.plus(part).is_same_as(whole)
+  claim part.is_at_most(whole)
+
+  at_most_is_transitive(part, other.plus(part), whole)
+}
+
+pub proof fn between_is_within(k: Int, low: Rational, middle: Rational, high: Rational) {
+  require low.is_within(k, high), low.is_at_most(middle), middle.is_at_most(high)
+  claim low.is_within(k, middle), middle.is_within(k, high)
+
+  (a, b, c) = (low.denominator, middle.denominator, high.denominator)
+  mul_monotonic(low.numerator * b, middle.numerator * a, c)
+  whole_between_is_within(
+    k,
+    low.numerator * b * c,
+    middle.numerator * a * c,
+    high.numerator * a * b,
+  )
+}
+
+proof fn whole_between_is_within(k: Int, low: Int, middle: Int, high: Int) {
+  require 0 <= low <= middle <= high, are_within(k, low, high)
+  claim are_within(k, low, middle), are_within(k, middle, high)
+}
+
 proof fn error_as_share_of_either(k: Int, a: Int, b: Int) {
   require a >= 0, b >= 0, are_within(k, a, b), k <= 1 << 63
   claim (a - b) * (1 << 64) <= 2 * k * b, (b - a) * (1 << 64) <= 2 * k * b
