@@ -34,6 +34,10 @@ spec fn demand_of(station: Station) -> Rational {
   Rational { numerator: seconds(station), denominator: orders(station) }
 }
 
+spec fn bench_demand_of(station: Station) -> Rational {
+  Rational { numerator: seconds(station), denominator: bench_orders(station) }
+}
+
 spec fn model_of(warehouse: [Station]) -> Model {
   loads =
     warehouse.map(station => model.Load { demand: demand_of(station), benches: station.benches })
@@ -72,6 +76,8 @@ pub fn check_capacity(warehouse: Stations, target: Fraction) {
     if is_overloaded(station, target) { is_overloaded(busiest, target) }
   }
 
+  proof busiest_decides(warehouse, busiest, target.value())
+
   limit = capacity(busiest)
   if limit.exceeds(target) { return }
   if target.exceeds(limit) { fail OutOfReach { busiest, is_beyond_capacity: true } }
@@ -92,8 +98,7 @@ pub fn capacity(station: Station) -> Fraction {
 }
 
 fn demand_per_bench(station: Station) -> Fraction {
-  claim result.value()
-    == Rational { numerator: seconds(station), denominator: bench_orders(station) }
+  claim result.value() == bench_demand_of(station)
 
   station.demand().div_whole(station.benches)
 }

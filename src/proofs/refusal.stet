@@ -1,8 +1,65 @@
 // Lemmas that carry the model's rule for capacity over to the stations as they were typed.
 part of sizing
 
+proof fn busiest_decides(warehouse: [Station], busiest: Station, target: Rational) {
+  require warehouse.has(busiest), seconds(busiest) > 0
+  require every station in warehouse { not is_busier(station, busiest) }
+
+  spec exact = model_of(warehouse)
+  spec limit = Rational.whole(3600).over(bench_demand_of(busiest))
+  spec is_alone = warehouse.count(station => seconds(station) > 0) <= 1
+    and stations.driving_of(warehouse).numerator == 0
+  claim exact.can_meet(target)
+    == (not limit.is_at_most(target) or (is_alone and target.is_at_most(limit)))
+
+  position = warehouse.find(busiest) else return
+  most = exact.stations[position].per_bench()
+  benches_share_the_demand(exact, position, busiest)
+  prove every at in 0..warehouse.size { exact.stations[at].per_bench() <= most } by {
+    benches_share_the_demand(exact, at, warehouse[at])
+    ticks_keep_order(exact.stations[at].per_bench(), warehouse[at], most, busiest, exact)
+  }
+
+  same_stations_work(warehouse, exact.stations)
+  zero_is_only_same_as_zero(exact.seconds(exact.drive), stations.driving_of(warehouse))
+  model.capacity_decides(exact, position, target)
+  capacity = Rational.whole(3600).over(exact.seconds(most))
+  same_value_compares_alike(capacity, limit, target)
+}
+
+proof fn benches_share_the_demand(exact: Model, at: Int, typed: Station) {
+  require 0 <= at < exact.stations.size, exact.demand(at).is_same_as(demand_of(typed))
+  require exact.stations[at].benches == typed.benches
+  claim exact.seconds(exact.stations[at].per_bench()).is_same_as(bench_demand_of(typed))
+}
+
+proof fn ticks_keep_order(a_ticks: Int, a: Station, b_ticks: Int, b: Station, exact: Model) {
+  require a_ticks >= 0, exact.seconds(a_ticks).is_same_as(bench_demand_of(a))
+  require b_ticks >= 0, exact.seconds(b_ticks).is_same_as(bench_demand_of(b))
+  require not is_busier(a, b)
+  claim a_ticks <= b_ticks
+
+  same_value_compares_alike(exact.seconds(a_ticks), bench_demand_of(a), bench_demand_of(b))
+}
+
+proof fn same_stations_work(warehouse: [Station], exact: [model.Station]) {
+  require exact.size == warehouse.size
+  require every at, station in warehouse { (exact[at].demand() > 0) == (seconds(station) > 0) }
+  decreases warehouse.size
+  claim exact.count(station => station.demand() > 0)
+    == warehouse.count(station => seconds(station) > 0)
+
+  last = warehouse.size - 1
+  if last >= 0 { same_stations_work(warehouse[..last], exact[..last]) }
+}
+
 proof fn same_value_compares_alike(a: Rational, b: Rational, other: Rational) {
   require a.is_same_as(b)
   claim a.is_at_most(other) == b.is_at_most(other)
   claim other.is_at_most(a) == other.is_at_most(b)
+}
+
+proof fn zero_is_only_same_as_zero(a: Rational, b: Rational) {
+  require a.is_same_as(b)
+  claim (a.numerator == 0) == (b.numerator == 0)
 }
