@@ -20,6 +20,13 @@ proof fn busiest_decides(warehouse: [Station], busiest: Station, target: Rationa
     ticks_keep_order(exact.stations[at].per_bench(), warehouse[at], most, busiest, exact)
   }
 
+  // The search is slow to see this by itself.
+  prove every at in 0..warehouse.size {
+    (exact.stations[at].demand() > 0) == (seconds(warehouse[at]) > 0)
+  } by {
+    zero_is_only_same_as_zero(exact.demand(at), demand_of(warehouse[at]))
+  }
+
   same_stations_work(warehouse, exact.stations)
   zero_is_only_same_as_zero(exact.seconds(exact.drive), stations.driving_of(warehouse))
   model.capacity_decides(exact, position, target)
