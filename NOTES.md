@@ -23,10 +23,9 @@ None.
 - A target at the capacity is refused whatever `--max-fleet` is, if a second station has any work
   or an order has any driving, however little. A drive to a station with no visits isn't any. Only
   that refusal says that a fleet can approach the capacity but never reach it.
-- A wait that's too small to tell from the floats' error is shown as 0.000, and so are its robots in
-  line.
 - The line on where the robots are depends only on the header, so it's printed even if every cell in
-  the new columns is blank. Its figures are rounded down, so they may add up to 0.002 under the fleet.
+  the new columns is blank. Its figures are rounded down, so their sum may be up to 0.002 short
+  of the fleet.
 - The table shows the computed throughput, so a large fleet's row may show a capacity that's refused
   as a target.
 - A float holds about 19 digits, so any digits that a figure has beyond those mean nothing.

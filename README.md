@@ -36,7 +36,7 @@ charger,300,0.02
 Here 6 orders in 10 spend 50 seconds at packing east, which makes it the busiest station, with a
 capacity of 120 orders an hour. A higher target is refused. So is exactly 120, which a fleet can
 approach but never reach. The capacity is only reached if just one station is working, with a service
-time and visits above 0, and then one robot does it.
+time and visits above 0, and an order has no driving. Then it takes a robot for each bench.
 
 | Exit code | Meaning |
 |-|-|
@@ -46,75 +46,131 @@ time and visits above 0, and then one robot does it.
 | 3 | No fleet of any size could meet the target, and the message names the busiest station. |
 | 101, 102 | Output was lost, or memory ran out. |
 
+## Driving and benches
+A list may have either of two more columns, or both:
+- `drive_seconds` is the average drive to the station, for each visit, and blank means 0. It counts
+  even at a station with no service time.
+- `benches` is how many robots the station serves at once, from 1 to 1000, and blank means 1. The
+  benches share one line.
+
+```text
+station,service_seconds,visits_per_order,drive_seconds,benches
+storage,0,2,105,
+packing,120,1,30,4
+label,10,1,,
+```
+
+    tmp/fleet-sizer examples/floor.csv --target 100 --max-fleet 12
+
+```text
+robots  orders/hour  wait/order (s)  robots in line
+     1        9.729           0.000           0.000
+     2       19.445           0.270           0.001
+     3       29.145           0.554           0.004
+     4       38.829           0.854           0.009
+     5       48.452           1.501           0.020
+     6       57.927           2.882           0.046
+     7       67.136           5.357           0.099
+     8       75.938           9.253           0.195
+     9       84.182          14.876           0.347
+    10       91.714          22.522           0.573
+    11       98.391          32.473           0.887
+    12      104.102          44.975           1.300
+
+Recommended fleet: 12 robots, for 104.102 orders an hour.
+Robots on average: 6.940 driving, 3.759 being served, 1.300 in line.
+```
+
+The last line is printed whenever the header has either column, and shows whether to shorten the
+drives or add benches. The wait and the robots in line never count driving, and both are 0.000 while
+every working station has a bench for each robot.
+
+A working station's capacity is 3600 × benches / (service time × visits), and the busiest station is
+the one with the lowest. Here that's packing, at 120 orders an hour. Driving has no capacity.
+
 ## How it works
-Each robot carries one order at a time, and there's always another order. Each station serves one
-robot at a time, with service times that vary exponentially around the listed average. **Driving
-between stations takes no time,** so a real floor needs more robots to cover that.
+Each robot carries one order at a time, and there's always another order. Each bench serves one
+robot at a time, with service times that vary exponentially around the listed average. Robots never
+hold each other up while driving. **Without `drive_seconds`, driving takes no time,** so a real floor
+needs more robots to cover that.
 
 Buzen's method (src/buzen.stet) totals the weights of all placements of the robots, one station at a
 time. The example's total overflows a hardware float at about 200 robots, so the recurrence runs in
 software floats with a 64-bit significand and a 64-bit exponent (src/softfloat.stet). The figures are
 exact fractions of those totals. The throughput is raised by the most that the floats' rounding can
-have taken from it, and is then compared with the target as it was typed. Figures are printed
-rounded down to three places, and the two for waiting are first rounded to nine.
+have taken from it, and is then compared with the target as it was typed. The wait is how much
+longer an order takes than a lone robot's would, and is 0 if rounding alone could explain that.
+Figures are printed rounded down to three places, and all but a throughput or a capacity are first
+rounded to nine.
 
 Besides the list of stations, a run takes 16 bytes for each fleet size. A million sizes took 15 MB
-and 2 seconds with 4 stations, and 16 MB and 11 seconds with 1,000.
+and 2 seconds with 4 stations, and 16 MB and 11 seconds with 1,000. A station with several benches
+takes a step for each of them, and 32 bytes for each while it's being added. A hundred stations of
+ten benches each, with driving and 100,000 robots, took a second.
 
 ## What's proved
 **Rounding**
 - A decimal is read as its exact value, and no other text is taken for a number.
-- A station's service time times its visits is worked out exactly, and becomes the nearest float.
-- Every sum and product of floats is the nearest float to the exact result, and each step of the
-  recurrence is one such product and one such sum. A tie always goes to the even significand.
+- A station's service time times its visits is worked out exactly, and so is an order's driving.
+  Converting a number gives the nearest float.
+- Every sum, product and quotient of floats is the nearest float to the exact result. Each step of
+  the recurrence is one such product and one such sum, or for driving a quotient and a product. A tie
+  always goes to the even significand.
 
 **The figures** are those of counting every placement of the robots with no rounding
-(src/model.stet), to within these limits, where e is (stations + 3 × robots) / 2^64:
+(src/model.stet), to within these limits, where e is (stations + 3 × robots) / 2^64. Driving and
+benches don't add to it.
 
 | Figure | Is off by at most | With 1,000 stations and 100,000 robots |
 |-|-|-|
 | Orders an hour | 4e of itself, and it's never too low | 7 parts in 10^14 |
-| Wait | 8e of an order's whole time, with its service | 2 parts in 10^13 |
+| Wait | 8e of an order's whole time, with its driving and service | 2 parts in 10^13 |
 | Robots in line | 16e of the fleet | 3 parts in 10^13 |
+| Robots driving, and robots being served | 3e of itself | 5 parts in 10^14 |
+| The sum of those three, against the fleet | 15e of the fleet | 3 parts in 10^13 |
 
-So a wait that's tiny beside the service time may have few digits right. The proof stops before the
-figures are printed, and it takes as given that the warehouse spends time in each placement in
-proportion to its weight.
+So a wait that's tiny beside the driving and service may have few digits right, or come out as 0. The
+wait and the robots in line are exactly 0 if every working station has a bench for each robot.
+
+In the model, a robot is in line only if all of its station's benches are in use, and the three
+averages add up to the fleet exactly. The proof stops before the figures are printed, and it takes as
+given that the warehouse spends time in each placement in proportion to its weight.
 
 **The verdict**
 - The target that's judged is the exact value of what was typed for `--target`.
-- Given the stations as they were read, a target is refused exactly when no fleet of any size could
-  meet it with no rounding. The station that's blamed is on the list, and none is busier.
-- A refused target counts as beyond capacity, and not at it, exactly when it would give some station
-  more than an hour's work in an hour.
+- Given the stations as they were read, with their drives and benches, a target is refused exactly
+  when no fleet of any size could meet it with no rounding. The station that's blamed is on the list,
+  and none has a lower capacity.
+- A refused target counts as beyond capacity, and not at it, exactly when it would give each bench
+  of some station more than an hour's work in an hour.
 - The fleet that's chosen is the smallest whose computed throughput meets the target, and none is
   chosen only if none up to `--max-fleet` does.
 - Rounding never costs a robot: if a fleet's exact throughput meets the target, that fleet or a
   smaller one is chosen. A smaller one can miss the target only by the 4e above.
 
-**Memory.** The recurrence keeps one total for each fleet size, and adding a station to them
-allocates nothing.
+**Memory.** The recurrence keeps one total for each fleet size, and its loop over them
+allocates nothing. The room that it's given for a station's benches is only measured.
 
-**No input makes the program panic,** apart from the checks below. In particular no total is zero,
+**No input makes the program panic,** apart from the two checks below. In particular no total is zero,
 and every number can be converted to a float. That doesn't cover running out of memory or stack, or
 say that a run ends, and the other proofs are about calls that return. They all rely on the claims
 of Stet's own libraries.
 
 ## What's checked at run time
-Each of these stops the program, so none can lead to a wrong figure.
-- A float's exponent has to fit in its word, and those of two neighboring totals have to be within
-  2^56 of each other.
-- A wait can't be negative. It's proved that only a list of over a billion stations could fail this.
+A float's exponent has to fit in its word, and those of two floats have to be within 2^56 of each
+other for their ratio to be taken. Otherwise the program stops, so neither can lead to a wrong figure.
 
 ## What's only tested
-- Reading the options and the CSV, that main passes the stations and `--max-fleet` to the proved
-  functions, and that it reports their answers.
+- Reading the options and the CSV, that main passes the stations, their driving and `--max-fleet` to
+  the proved functions, and that it reports their answers.
 - All that's printed, and the exit codes. The built program's table is compared with mean value
-  analysis in 60-digit decimals, and with the formula for equal stations at 200,000 robots.
+  analysis in 60-digit decimals, and with the formula for equal stations at 200,000 robots. With
+  driving and benches, it's compared with mean value analysis in exact fractions.
 - That a throughput or a capacity is rounded down wherever it's printed.
 - That the first of equally busy stations is the one named.
-- The whole program's memory. test/memory.py measures it with many robots, many stations and both,
-  and allows 16 bytes for each fleet size and 512 for each station, above a fixed amount.
-- That one long number doesn't slow down the work on every station.
+- The whole program's memory. test/memory.py measures it with many robots, many stations and many
+  benches, and allows 16 bytes for each fleet size and 512 for each station, above a fixed amount.
+- That one long number doesn't slow down the work on every station, and that a floor of a thousand
+  benches with 100,000 robots takes seconds.
 
 To run it all, use `stet prove --thorough` and `stet test --thorough --scripts`, which needs python3.
