@@ -75,7 +75,6 @@ pub fn Totals.new(loads: [Load], drive: Fraction, largest_fleet: Fleet) -> Total
   var by_fleet = driving_totals(rounded_drive, largest_fleet), service = softfloat.zero
   spec exact = model_of(loads, drive)
   proof {
-    softfloat.constants_are_exact()
     conversion_is_accurate(rounded_drive, drive.value(), exact.seconds(exact.drive))
     start_is_accurate(by_fleet, rounded_drive, exact.first(0))
   }
@@ -156,10 +155,7 @@ fn add_load(edit by_fleet: [Float], load: Load, demand: Float, exact: ProofOnly<
 
   var factors = List<Float>(), by_ahead = List.filled(benches, softfloat.zero)
   for ahead in 0..benches {
-    invariant factors.size == ahead and are_factors_of(factors, exact)
-
     factor = Float.nearest(load.demand.div(Fraction.whole(u64(ahead + 1))))
-    proof factor_is_accurate(factor, load, ahead, exact)
     factors.push(factor)
   }
 
@@ -193,6 +189,7 @@ inline fn add_station(
   claim never allocates
 
   for fleet, edit total in by_fleet {
+    // The smaller fleets' totals have the new station, and `by_ahead` is for the last of them.
     invariant every done in 0..fleet { is_total_of(by_fleet[done], exact, done) }
     invariant are_totals_behind(by_ahead, exact, fleet - 1, by_fleet.size - 1)
 

@@ -64,7 +64,6 @@ proof fn weighted_sum_is_a_total(exact: Model, amount: Amount, robots: Int, ahea
 
   weighted_sum_is_a_total(exact, amount, robots - 1, ahead + 1)
   total_weight_splits(exact, robots - 1, ahead)
-  service_splits(exact)
   prove exact.ticks_in(amount)
     == others.ticks_in(amount) + factor * exact.measure_at(last, amount, ahead + 1)
 }
@@ -81,8 +80,6 @@ proof fn each_robot_is_counted(exact: Model, robots: Int, ahead: Int) {
   if last < 0 {
     weighted_sum_starts(exact, :one, robots, ahead)
     weighted_sum_starts(exact, :driving, robots, ahead)
-    weighted_sum_starts(exact, :being_served, robots, ahead)
-    weighted_sum_starts(exact, :in_line, robots, ahead)
     return
   }
 
@@ -106,7 +103,6 @@ proof fn line_is_empty(exact: Model, robots: Int, ahead: Int) {
 
   claim exact.weighted_sum(:in_line, robots, ahead) == 0
 
-  weighted_sum_starts(exact, :in_line, robots, ahead)
   if last < 0 { return }
   weighted_sum_splits(exact, :in_line, robots, ahead)
   line_is_empty(exact.first(last), robots, 0)
@@ -121,12 +117,10 @@ proof fn total_weight_is_positive(exact: Model, robots: Int, ahead: Int) {
   claim exact.weighted_sum(:one, robots, ahead) > 0
 
   empty_fleet_weighs_one(exact, ahead)
-  weighted_sum_starts(exact, :one, robots, ahead)
   last = exact.stations.size - 1
   if robots == 0 or last < 0 { return }
   total_weight_splits(exact, robots, ahead)
   total_weight_is_positive(exact, robots - 1, ahead + 1)
-  service_splits(exact)
   if exact.stations[last].demand() == 0 { total_weight_is_positive(exact.first(last), robots, 0) }
 }
 
@@ -144,7 +138,6 @@ pub proof fn totals_give_the_pace(exact: Model, robots: Int) {
       .over(exact.total(robots - 1))
       .is_same_as(exact.seconds_between_orders(robots))
 
-  totals_are_positive(exact, robots - 1)
   scale_grows(exact, robots, 0, 0)
 }
 
@@ -232,9 +225,4 @@ proof fn free_benches_keep_the_weight(exact: Model, robots: Int) {
   each_robot_is_counted(exact, robots, 0)
   moving_robots_weigh(exact, robots)
   line_is_empty(exact, robots, 0)
-  scaling_keeps_order(
-    exact.all_weight(robots),
-    (exact.drive + exact.service()) * exact.all_weight(robots - 1),
-    robots,
-  )
 }

@@ -114,12 +114,10 @@ proof fn bench_is_sometimes_idle(exact: Model, robots: Int, ahead: Int, station:
   claim idle >= 0
   claim if robots == 0 or exact.has_time_away_from(station) { idle > 0 }
 
-  empty_fleet_weighs_one(exact, ahead)
   if robots == 0 { return }
 
   last = exact.stations.size - 1
   (others, factor) = (exact.first(last), exact.stations[last].factor(ahead))
-  service_splits(exact)
   if station == last {
     last_station_is_sometimes_empty(exact, robots, ahead)
     if exact.has_time_away_from(station) { total_weight_is_positive(others, robots, 0) }
@@ -130,7 +128,6 @@ proof fn bench_is_sometimes_idle(exact: Model, robots: Int, ahead: Int, station:
     bench_is_sometimes_idle(exact, robots - 1, ahead + 1, station)
     idle_with_fewer = exact.idle_weight(robots - 1, ahead + 1, station)
     prove idle == others.idle_weight(robots, 0, station) + robots * factor * idle_with_fewer
-    scaling_keeps_order(0, idle_with_fewer, robots * factor)
   }
 }
 
@@ -153,13 +150,6 @@ proof fn last_station_is_sometimes_empty(exact: Model, robots: Int, ahead: Int) 
   factors_shrink(exact.stations[last], ahead)
   prove exact.idle_weight(robots, ahead, last)
     == others.weighted_sum(:one, robots, 0) + robots * (factor * idle - per_bench * empty)
-  products_keep_order(per_bench, factor, empty, idle)
-  mul_nonnegative(robots, factor * idle - per_bench * empty)
-}
-
-proof fn products_keep_order(a: Int, larger_a: Int, b: Int, larger_b: Int) {
-  require 0 <= a <= larger_a, 0 <= b <= larger_b
-  claim a * b <= larger_a * larger_b
 }
 
 proof fn factors_shrink(station: Station, ahead: Int) {
@@ -208,9 +198,7 @@ proof fn spare_time_is_enough(
   require n == orders * overhead + 1, g <= (overhead + most * n) * g1
   claim orders * g <= hour * (n * g1)
 
-  mul_monotonic(orders * most + 1, hour, n)
   mul_monotonic(orders * (overhead + most * n), hour * n, g1)
-  mul_monotonic(g, (overhead + most * n) * g1, orders)
 }
 
 // A generous allowance for an order's driving, and for its service while benches are free.
@@ -238,13 +226,10 @@ proof fn order_time_is_limited(exact: Model, robots: Int, ahead: Int, most: Int)
   if last < 0 {
     weighted_sum_starts(exact, :one, robots, ahead)
     weighted_sum_starts(exact, :one, robots - 1, ahead)
-    mul_monotonic(exact.drive, limit, exact.weighted_sum(:one, robots - 1, ahead))
     return
   }
 
   (others, station) = (exact.first(last), exact.stations[last])
-  prove exact.overhead() == others.overhead() + station.demand() * station.benches
-  allowance_covers_a_factor(station, ahead, most)
   total_weight_splits(exact, robots, ahead)
   total_weight_splits(exact, robots - 1, ahead)
   order_time_is_limited(others, robots, 0, most)
@@ -280,16 +265,6 @@ proof fn order_time_is_limited(exact: Model, robots: Int, ahead: Int, most: Int)
 
 spec fn Station.allowance_used(self, ahead: Int) -> Int { @demand() * min(ahead, @benches - 1) }
 
-proof fn allowance_covers_a_factor(station: Station, ahead: Int, most: Int) {
-  require ahead >= 0, station.per_bench() <= most
-
-  spec needed = station.allowance_used(ahead) + station.factor(ahead)
-  claim needed <= station.demand() * station.benches,
-    needed <= station.allowance_used(ahead + 1) + most
-
-  factors_shrink(station, ahead)
-}
-
 // The algebra of that induction, for n robots.
 proof fn limit_survives_a_robot(
   n: Int,
@@ -306,9 +281,6 @@ proof fn limit_survives_a_robot(
   require without <= rest * without_fewer, n == 1 or behind <= rest * behind_fewer
 
   claim without + n * factor * behind <= (rest + factor) * fewer
-
-  mul_monotonic(behind, fewer, factor)
-  if n > 1 { mul_monotonic(behind, rest * behind_fewer, (n - 1) * factor) }
 }
 
 proof fn robot_ahead_lightens(exact: Model, robots: Int, ahead: Int) {
@@ -320,13 +292,5 @@ proof fn robot_ahead_lightens(exact: Model, robots: Int, ahead: Int) {
   total_weight_splits(exact, robots, ahead + 1)
   if robots == 0 { return }
 
-  station = exact.stations[exact.stations.size - 1]
-  factors_shrink(station, ahead)
   robot_ahead_lightens(exact, robots - 1, ahead + 1)
-  products_keep_order(
-    robots * station.factor(ahead + 1),
-    robots * station.factor(ahead),
-    exact.weighted_sum(:one, robots - 1, ahead + 2),
-    exact.weighted_sum(:one, robots - 1, ahead + 1),
-  )
 }

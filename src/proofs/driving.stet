@@ -27,6 +27,4 @@ proof fn driving_splits(stations: [Station], half: Int) {
   last = stations.size - 1
   if half > last { return }
   driving_splits(stations[..last], half)
-  prove stations[..last][..half] == stations[..half]
-  prove stations[half..][..last - half] == stations[..last][half..]
 }

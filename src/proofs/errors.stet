@@ -153,8 +153,6 @@ pub proof fn error_of_lost_part(
 pub proof fn part_is_at_most_whole(other: Rational, part: Rational, whole: Rational) {
   require other.plus(part).is_same_as(whole)
   claim part.is_at_most(whole)
-
-  at_most_is_transitive(part, other.plus(part), whole)
 }
 
 pub proof fn between_is_within(k: Int, low: Rational, middle: Rational, high: Rational) {
@@ -162,7 +160,6 @@ pub proof fn between_is_within(k: Int, low: Rational, middle: Rational, high: Ra
   claim low.is_within(k, middle), middle.is_within(k, high)
 
   (a, b, c) = (low.denominator, middle.denominator, high.denominator)
-  mul_monotonic(low.numerator * b, middle.numerator * a, c)
   whole_between_is_within(
     k,
     low.numerator * b * c,

@@ -59,7 +59,6 @@ proof fn headroom_covers_a_lone_robot(
 
   rational.error_may_grow(alone, 2 * roundings(exact, 1), exact.order_seconds(1), 2 * error)
   rational.errors_add_up(longest, 4 * error, alone, 2 * error, exact.order_seconds(1))
-  rational.at_most_is_transitive(in_fleet, alone, longest)
   if exact.has_benches_for(fleet) {
     model.free_benches_cost_no_time(exact, fleet)
     rational.errors_add_up(
@@ -70,7 +69,6 @@ proof fn headroom_covers_a_lone_robot(
       exact.order_seconds(1),
     )
     rational.errors_add_up(alone, 2 * error, exact.order_seconds(1), 2 * error, in_fleet)
-    headroom_covers_the_error(alone, 2 * error, in_fleet, noise)
   }
 }
 
@@ -159,7 +157,6 @@ proof fn line_is_accurate(exact: Model, fleet: Int, wait: Rational, pace: Ration
     rational.error_may_grow(line.plus(rest), 12 * error, robots, 16 * error)
     rational.error_of_lost_part(line, 16 * error, exact_line, rest, robots)
   } else {
-    rational.error_may_grow(line.plus(rest), 8 * error, robots, 12 * error)
     rational.error_of_part(line, 8 * error, exact_line, rest, robots)
   }
 }
@@ -219,7 +216,6 @@ proof fn part_is_accurate(
 
   softfloat.constants_are_exact()
   prove seconds.is_same_as(rounded.value())
-  rational.errors_add_up(seconds, 0, rounded.value(), rounded_error, exact.seconds(ticks))
   rational.error_may_grow(seconds, rounded_error, exact.seconds(ticks), error)
   rational.error_of_quotient(seconds, error, exact.seconds(ticks), pace, 2 * error, exact_pace)
   rational.errors_add_up(
@@ -250,7 +246,6 @@ proof fn parts_add_up(
   (exact_driving, exact_served) = (exact.robots_driving(fleet), exact.robots_being_served(fleet))
   (both, rest) = (driving.plus(served), out_of_line(exact, fleet))
   model.driving_and_service_add_up(exact, fleet)
-  rational.error_of_sum(driving, served, 3 * error, exact_driving, exact_served)
   rational.errors_add_up(both, 3 * error, exact_driving.plus(exact_served), 0, rest)
   rational.error_of_sum(line, both, 3 * error, line, rest)
   rational.errors_add_up(

@@ -58,10 +58,6 @@ proof fn weighted_sum_splits(exact: Model, amount: Amount, robots: Int, ahead: I
     fewer.map(counts => with_robot_at_last(counts)),
     counts => exact.weighted(amount, counts, robots, ahead),
   )
-  unfold exact.weighted_sum(amount, robots, ahead)
-  unfold others.weighted_sum(amount, robots, 0)
-  unfold others.weighted_sum(:one, robots, 0)
-  unfold exact.weighted_sum(amount, robots - 1, ahead + 1)
 }
 
 proof fn weighted_sum_starts(exact: Model, amount: Amount, robots: Int, ahead: Int) {
@@ -75,8 +71,6 @@ proof fn weighted_sum_starts(exact: Model, amount: Amount, robots: Int, ahead: I
         else => 0
       }
   }
-
-  unfold exact.weighted_sum(amount, robots, ahead)
 }
 
 proof fn sum_with_empty_station(
@@ -119,10 +113,6 @@ proof fn empty_station_keeps_weight(
     == others.weighted(amount, counts, robots, 0)
       + exact.measure_at(counts.size, amount, ahead) * others.weighted(:one, counts, robots, 0)
 
-  prove (counts + [0])[..counts.size] == counts
-  prove exact.weight(counts + [0], robots, ahead) == others.weight(counts, robots, 0)
-  prove exact.measure(amount, counts + [0], robots, ahead)
-    == others.measure(amount, counts, robots, 0) + exact.measure_at(counts.size, amount, ahead)
   each_placement_measures_one(others, counts, robots)
 }
 
@@ -174,13 +164,8 @@ proof fn robot_multiplies_weight(
   claim exact.weighted(amount, with_robot_at_last(counts), robots, ahead)
     == factor * exact.weighted(amount, counts, robots - 1, ahead + 1)
 
-  added = with_robot_at_last(counts)
-  prove added[..last] == counts[..last] and added[last] == counts[last] + 1
   prove exact.stations[last].weight(counts[last] + 1, robots, ahead)
     == factor * exact.stations[last].weight(counts[last], robots - 1, ahead + 1)
-  prove exact.weight(added, robots, ahead) == factor * exact.weight(counts, robots - 1, ahead + 1)
-  prove exact.measure(amount, added, robots, ahead)
-    == exact.measure(amount, counts, robots - 1, ahead + 1)
 }
 
 // This is Buzen's recurrence, in whole numbers.
@@ -201,7 +186,6 @@ proof fn empty_fleet_weighs_one(exact: Model, ahead: Int) {
   decreases exact.stations.size
   claim exact.weighted_sum(:one, 0, ahead) == 1
 
-  weighted_sum_starts(exact, :one, 0, ahead)
   if exact.stations.size > 0 {
     total_weight_splits(exact, 0, ahead)
     empty_fleet_weighs_one(exact.first(exact.stations.size - 1), 0)
@@ -214,11 +198,7 @@ pub proof fn full_benches_settle_the_total(exact: Model, robots: Int, ahead: Int
   decreases max(robots + 1, 0)
   claim exact.weighted_sum(:one, robots, ahead + 1) == exact.weighted_sum(:one, robots, ahead)
 
-  weighted_sum_starts(exact, :one, robots, ahead)
-  weighted_sum_starts(exact, :one, robots, ahead + 1)
   if robots < 0 { return }
-  station = exact.stations[exact.stations.size - 1]
-  prove station.factor(ahead + 1) == station.factor(ahead)
   total_weight_splits(exact, robots, ahead)
   total_weight_splits(exact, robots, ahead + 1)
   full_benches_settle_the_total(exact, robots - 1, ahead + 1)
@@ -229,7 +209,6 @@ pub proof fn totals_start(exact: Model, ahead: Int) {
   claim exact.total_behind(-1, ahead).numerator == 0,
     exact.total_behind(0, ahead) == Rational.whole(1)
 
-  weighted_sum_starts(exact, :one, -1, ahead)
   empty_fleet_weighs_one(exact, ahead)
 }
 
@@ -241,7 +220,6 @@ pub proof fn driving_follows_recurrence(exact: Model, robots: Int) {
 
   weighted_sum_starts(exact, :one, robots, 0)
   weighted_sum_starts(exact, :one, robots - 1, 0)
-  prove exact.total(robots).numerator == exact.drive * exact.total(robots - 1).numerator
   scale_grows(exact, robots, 0, 0)
 }
 
@@ -255,9 +233,7 @@ pub proof fn totals_follow_recurrence(exact: Model, robots: Int, ahead: Int) {
   claim without.plus(factor.times(fewer)).is_same_as(exact.total_behind(robots, ahead))
 
   total_weight_splits(exact, robots, ahead)
-  weighted_sum_starts(exact, :one, robots - 1, ahead + 1)
   if robots == 0 { return }
-  scale_grows(exact, robots, ahead, ahead + 1)
   scales_cancel(without, factor, fewer, exact.total_behind(robots, ahead), robots)
 }
 
@@ -278,8 +254,4 @@ proof fn scale_grows(exact: Model, robots: Int, ahead: Int, fewer_ahead: Int) {
   require robots >= 1, ahead >= 0, fewer_ahead >= 0
   claim exact.total_behind(robots, ahead).denominator
     == robots * exact.ticks_per_second * exact.total_behind(robots - 1, fewer_ahead).denominator
-
-  prove factorial(robots) == robots * factorial(robots - 1)
-  prove exact.ticks_per_second.power(robots)
-    == exact.ticks_per_second * exact.ticks_per_second.power(robots - 1)
 }

@@ -16,7 +16,6 @@ proof fn busiest_decides(warehouse: [Station], busiest: Station, target: Rationa
   most = exact.stations[position].per_bench()
   benches_share_the_demand(exact, position, busiest)
   prove every at in 0..warehouse.size { exact.stations[at].per_bench() <= most } by {
-    benches_share_the_demand(exact, at, warehouse[at])
     ticks_keep_order(exact.stations[at].per_bench(), warehouse[at], most, busiest, exact)
   }
 
@@ -27,7 +26,6 @@ proof fn busiest_decides(warehouse: [Station], busiest: Station, target: Rationa
     zero_is_only_same_as_zero(exact.demand(at), demand_of(warehouse[at]))
   }
 
-  same_stations_work(warehouse, exact.stations)
   zero_is_only_same_as_zero(exact.seconds(exact.drive), stations.driving_of(warehouse))
   model.capacity_decides(exact, position, target)
   capacity = Rational.whole(3600).over(exact.seconds(most))
@@ -47,17 +45,6 @@ proof fn ticks_keep_order(a_ticks: Int, a: Station, b_ticks: Int, b: Station, ex
   claim a_ticks <= b_ticks
 
   same_value_compares_alike(exact.seconds(a_ticks), bench_demand_of(a), bench_demand_of(b))
-}
-
-proof fn same_stations_work(warehouse: [Station], exact: [model.Station]) {
-  require exact.size == warehouse.size
-  require every at, station in warehouse { (exact[at].demand() > 0) == (seconds(station) > 0) }
-  decreases warehouse.size
-  claim exact.count(station => station.demand() > 0)
-    == warehouse.count(station => seconds(station) > 0)
-
-  last = warehouse.size - 1
-  if last >= 0 { same_stations_work(warehouse[..last], exact[..last]) }
 }
 
 proof fn same_value_compares_alike(a: Rational, b: Rational, other: Rational) {

@@ -58,7 +58,6 @@ proof fn conversion_is_accurate(rounded: Float, typed: Rational, exact: Rational
   claim rounded.value().is_within(1, exact)
 
   softfloat.conversion_is_within_a_rounding(rounded, typed)
-  rational.errors_add_up(rounded.value(), 1, typed, 0, exact)
 }
 
 proof fn factor_is_accurate(factor: Float, load: Load, ahead: Int, exact: Model) {
@@ -89,17 +88,8 @@ proof fn service_keeps_accuracy(
   (earlier, last) =
     (exact.seconds(without_last(exact).service()), exact.seconds(last_station(exact).demand()))
   conversion_is_accurate(demand, load.demand.value(), last)
-  rational.error_may_grow(demand.value(), 1, last, error)
   rational.error_of_sum(before.value(), demand.value(), error, earlier, last)
   softfloat.sum_is_within_a_rounding(after, before, demand)
-  rational.errors_add_up(
-    after.value(),
-    1,
-    before.value().plus(demand.value()),
-    error,
-    earlier.plus(last),
-  )
-  model.service_splits(exact)
   rational.errors_add_up(
     after.value(),
     error + 1,
@@ -154,7 +144,6 @@ proof fn error_of_driving_step(
     }
   } by {
     softfloat.conversion_is_within_a_rounding(factor, share)
-    rational.errors_add_up(factor.value(), 1, share, 1, exact_factor)
     rational.error_of_product(
       factor.value(),
       2,
@@ -164,13 +153,6 @@ proof fn error_of_driving_step(
       exact.total(fleet - 1),
     )
     softfloat.product_is_within_a_rounding(after, factor, one_fewer)
-    rational.errors_add_up(
-      after.value(),
-      1,
-      factor.value().times(one_fewer.value()),
-      3 * fleet - 1,
-      exact_product,
-    )
     rational.errors_add_up(after.value(), 3 * fleet, exact_product, 0, exact.total(fleet))
   }
 }
@@ -202,8 +184,6 @@ proof fn robot_keeps_accuracy(
     if next == ahead and fleet > 0 { last_total_stands_in(before[next], exact, fleet - 1, ahead) }
     step_keeps_accuracy(after[ahead], elsewhere, factors[ahead], before[next], exact, fleet, ahead)
   }
-
-  prove is_total_behind(after[0], exact, fleet, 0)
 }
 
 proof fn last_total_stands_in(total: Float, exact: Model, fleet: Int, ahead: Int) {
@@ -238,7 +218,6 @@ proof fn step_keeps_accuracy(
 
   (without, exact_factor) = (without_last(exact), exact.seconds(last_station(exact).factor(ahead)))
   (error, exact_fewer) = (roundings(without, fleet), exact.total_behind(fleet - 1, ahead + 1))
-  model.totals_start(exact, ahead + 1)
   error_of_step(
     after,
     elsewhere,
@@ -308,6 +287,5 @@ proof fn no_total_is_zero(by_fleet: [Float], exact: Model) {
   require roundings(exact, by_fleet.size) < 1 << 64
   claim every fleet in 0..by_fleet.size { by_fleet[fleet].value().numerator > 0 } by {
     model.totals_are_positive(exact, fleet)
-    rational.error_keeps_sign(by_fleet[fleet].value(), roundings(exact, fleet), exact.total(fleet))
   }
 }
