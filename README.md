@@ -35,8 +35,8 @@ charger,300,0.02
 
 Here 6 orders in 10 spend 50 seconds at packing east, which makes it the busiest station, with a
 capacity of 120 orders an hour. A higher target is refused. So is exactly 120, which a fleet can
-approach but never reach. The capacity is only reached if just one station is working, with a service
-time and visits above 0, and an order has no driving. Then it takes a robot for each bench.
+approach but never reach. The capacity is only reached if just one station is working, with a
+service time and visits above 0, and an order has no driving. Then it takes a robot for each bench.
 
 | Exit code | Meaning |
 |-|-|
@@ -81,9 +81,9 @@ Recommended fleet: 12 robots, for 104.102 orders an hour.
 Robots on average: 6.940 driving, 3.759 being served, 1.300 in line.
 ```
 
-The last line is printed whenever the header has either column, and shows whether to shorten the
-drives or add benches. The wait and the robots in line never count driving, and both are 0.000 while
-every working station has a bench for each robot.
+The last line follows a recommendation whenever the header has either column, and shows whether to
+shorten the drives or add benches. The wait and the robots in line never count driving, and both are
+0.000 while every working station has a bench for each robot.
 
 A working station's capacity is 3600 × benches / (service time × visits), and the busiest station is
 the one with the lowest. Here that's packing, at 120 orders an hour. Driving has no capacity.
@@ -91,17 +91,17 @@ the one with the lowest. Here that's packing, at 120 orders an hour. Driving has
 ## How it works
 Each robot carries one order at a time, and there's always another order. Each bench serves one
 robot at a time, with service times that vary exponentially around the listed average. Robots never
-hold each other up while driving. **Without `drive_seconds`, driving takes no time,** so a real floor
-needs more robots to cover that.
+hold each other up while driving. **Without `drive_seconds`, driving takes no time,** so a real
+floor needs more robots to cover that.
 
 Buzen's method (src/buzen.stet) totals the weights of all placements of the robots, one station at a
-time. The example's total overflows a hardware float at about 200 robots, so the recurrence runs in
-software floats with a 64-bit significand and a 64-bit exponent (src/softfloat.stet). The figures are
-exact fractions of those totals. The throughput is raised by the most that the floats' rounding can
-have taken from it, and is then compared with the target as it was typed. The wait is how much
-longer an order takes than a lone robot's would, and is 0 if rounding alone could explain that.
-Figures are printed rounded down to three places, and all but a throughput or a capacity are first
-rounded to nine.
+time. The first example's total overflows a hardware float at about 200 robots, so the recurrence
+runs in software floats with a 64-bit significand and a 64-bit exponent (src/softfloat.stet). The
+figures are exact fractions of those totals. The throughput is raised by the most that the floats'
+rounding can have taken from it, and is then compared with the target as it was typed. The wait is
+how much longer an order takes than a lone robot's would, and is 0 if rounding alone could explain
+that. Figures are printed rounded down to three places, and all but a throughput or a capacity are
+first rounded to nine.
 
 Besides the list of stations, a run takes 16 bytes for each fleet size. A million sizes took 15 MB
 and 2 seconds with 4 stations, and 16 MB and 11 seconds with 1,000. A station with several benches
@@ -113,9 +113,9 @@ ten benches each, with driving and 100,000 robots, took a second.
 - A decimal is read as its exact value, and no other text is taken for a number.
 - A station's service time times its visits is worked out exactly, and so is an order's driving.
   Converting a number gives the nearest float.
-- Every sum, product and quotient of floats is the nearest float to the exact result. Each step of
-  the recurrence is one such product and one such sum, or for driving a quotient and a product. A tie
-  always goes to the even significand.
+- Every sum and product of floats is the nearest float to the exact result, and so is a float's
+  quotient by a whole number. Each step of the recurrence is one such product and one such sum, or
+  for driving a quotient and a product. A tie always goes to the even significand.
 
 **The figures** are those of counting every placement of the robots with no rounding
 (src/model.stet), to within these limits, where e is (stations + 3 × robots) / 2^64. Driving and
@@ -129,18 +129,18 @@ benches don't add to it.
 | Robots driving, and robots being served | 3e of itself | 5 parts in 10^14 |
 | The sum of those three, against the fleet | 15e of the fleet | 3 parts in 10^13 |
 
-So a wait that's tiny beside the driving and service may have few digits right, or come out as 0. The
-wait and the robots in line are exactly 0 if every working station has a bench for each robot.
+So a wait that's tiny beside the driving and service may have few digits right, or come out as 0.
+The wait and the robots in line are exactly 0 if every working station has a bench for each robot.
 
-In the model, a robot is in line only if all of its station's benches are in use, and the three
-averages add up to the fleet exactly. The proof stops before the figures are printed, and it takes as
-given that the warehouse spends time in each placement in proportion to its weight.
+The model counts a robot as in line only if all of its station's benches are in use, and its three
+averages add up to the fleet exactly. The proof stops before the figures are printed, and it takes
+as given that the warehouse spends time in each placement in proportion to its weight.
 
 **The verdict**
 - The target that's judged is the exact value of what was typed for `--target`.
 - Given the stations as they were read, with their drives and benches, a target is refused exactly
-  when no fleet of any size could meet it with no rounding. The station that's blamed is on the list,
-  and none has a lower capacity.
+  when no fleet of any size could meet it with no rounding. The station that's blamed is on the
+  list, and none has a lower capacity.
 - A refused target counts as beyond capacity, and not at it, exactly when it would give each bench
   of some station more than an hour's work in an hour.
 - The fleet that's chosen is the smallest whose computed throughput meets the target, and none is
@@ -151,14 +151,15 @@ given that the warehouse spends time in each placement in proportion to its weig
 **Memory.** The recurrence keeps one total for each fleet size, and its loop over them
 allocates nothing. The room that it's given for a station's benches is only measured.
 
-**No input makes the program panic,** apart from the two checks below. In particular no total is zero,
-and every number can be converted to a float. That doesn't cover running out of memory or stack, or
-say that a run ends, and the other proofs are about calls that return. They all rely on the claims
-of Stet's own libraries.
+**No input makes the program panic,** apart from the two checks below. In particular no total is
+zero, and every number can be converted to a float. That doesn't cover running out of memory or
+stack, or say that a run ends, and the other proofs are about calls that return. They all rely on
+the claims of Stet's own libraries.
 
 ## What's checked at run time
 A float's exponent has to fit in its word, and those of two floats have to be within 2^56 of each
-other for their ratio to be taken. Otherwise the program stops, so neither can lead to a wrong figure.
+other for their ratio to be taken. Otherwise the program stops, so neither can lead to a wrong
+figure.
 
 ## What's only tested
 - Reading the options and the CSV, that main passes the stations, their driving and `--max-fleet` to
@@ -173,4 +174,5 @@ other for their ratio to be taken. Otherwise the program stops, so neither can l
 - That one long number doesn't slow down the work on every station, and that a floor of a thousand
   benches with 100,000 robots takes seconds.
 
-To run it all, use `stet prove --thorough` and `stet test --thorough --scripts`, which needs python3.
+To run it all, use `stet prove --thorough` and `stet test --thorough --scripts`, which needs
+python3.
