@@ -1,13 +1,16 @@
 # Notes
 
 ## Open questions about the spec
-None.
+- Should `100%` get a table on a floor that can only approach its capacity? Shares "run up to the
+  whole of it", but no fleet gets there if a second station has work or an order has driving. Rule 1
+  is kept, so `100%` is then refused just as the same number of orders an hour is.
 
 ## Rules that must always hold
 1. A target is refused for capacity exactly when no fleet of any size could meet it with no
    rounding, with driving and benches too, and the station with the lowest capacity is named.
 2. For any other target, I'm told to buy the smallest fleet, up to `--max-fleet`, whose computed
    throughput meets the target as I typed it: never one that falls short, and never a robot more.
+   A share stands for exactly that many hundredths of the busiest station's capacity.
 3. Rounding never costs me a robot. In return, a fleet may miss a target below capacity by less than
    the floats' error, which is the limit of 4e in README.md.
 4. Every addition and multiplication rounds to the nearest representable value.
@@ -16,10 +19,13 @@ None.
 6. Memory grows with the largest fleet, and not with the fleet times the stations or the benches.
 7. Every robot is counted once, as driving, being served or in line, so the three add up to the
    fleet apart from rounding. None is in line while a bench at its station is free.
+8. On the same floor, a larger share never gets a smaller fleet.
 
 ## Other rules
 - The target is never rounded, and nor are the stations' numbers before they're multiplied. So 45
   seconds and 0.666666666666667 visits don't allow 120 orders an hour.
+- The line that restates a share is rounded down, but the fleet has to meet the unrounded target. So
+  a row may show the same figure as that line and still fall short.
 - A target at the capacity is refused whatever `--max-fleet` is, if a second station has any work
   or an order has any driving, however little. A drive to a station with no visits isn't any. Only
   that refusal says that a fleet can approach the capacity but never reach it.
@@ -31,7 +37,7 @@ None.
 - A float holds about 19 digits, so any digits that a figure has beyond those mean nothing.
 - Of equally busy stations, the first in the list is named.
 - A number is digits with an optional decimal point, of any length, with no sign or exponent. The
-  target has to be above 0.
+  target has to be above 0, and a share is such a number followed directly by one `%`.
 - A service time or a number of visits may be 0, but some station needs both above 0.
 - `benches` is written as any other number is, and has to be whole, from 1 to 1000. It and
   `drive_seconds` are checked on every row, even one whose station isn't working.
