@@ -4,11 +4,15 @@ import ./fraction { Fraction }
 import ./model { Model }
 import ./rational { Rational }
 import ./stations { Station, Stations }
+import ./target { Target }
 
 part proofs/refusal
 
 // The target is either beyond the busiest station's capacity, or exactly at it.
 pub data OutOfReach { busiest: Station, is_beyond_capacity: Bool }
+
+// What a target comes to on one floor. If it's a share, `share_of` is the busiest station.
+pub data Goal { orders_per_hour: Fraction, share_of: Station? }
 
 // For claims, a station gives `seconds(station)` of service to every `orders(station)` orders, and
 // each of its benches gives that much to every `bench_orders(station)`.
@@ -52,6 +56,30 @@ spec fn is_busier(a: Station, b: Station) -> Bool {
 spec fn is_overloaded(station: Station, target: Fraction) -> Bool {
   target.numerator.value() * seconds(station)
     > 3600 * bench_orders(station) * target.denominator.value()
+}
+
+// Whether an hour's orders would keep the station's benches busy for `percent` of that hour.
+spec fn is_busy_for(station: Station, rate: Fraction, percent: Fraction) -> Bool {
+  100 * rate.numerator.value() * seconds(station) * percent.denominator.value()
+    == percent.numerator.value() * 3600 * bench_orders(station) * rate.denominator.value()
+}
+
+pub fn goal(warehouse: Stations, target: Target) -> Goal {
+  claim match target {
+    :orders(per_hour) => result.orders_per_hour == per_hour and result.share_of is none
+    :share(percent) => result.share_of is some(busiest)
+      and warehouse.has(busiest)
+      and is_busy_for(busiest, result.orders_per_hour, percent)
+      and every station in warehouse { not is_busier(station, busiest) }
+  }
+
+  match target {
+    :orders(per_hour) => Goal { orders_per_hour: per_hour, share_of: none }
+    :share(percent) => {
+      busiest = busiest_station(warehouse)
+      Goal { orders_per_hour: capacity(busiest).mul(percent).div_whole(100), share_of: busiest }
+    }
+  }
 }
 
 // Fails if no fleet could meet the target, because the busiest station can't keep up with it.

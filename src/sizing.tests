@@ -1,4 +1,4 @@
-import ./helpers { number, simple_totals }
+import ./helpers { is_same, number, simple_totals }
 
 fn fleet_for(demands: [Str], target: Str) -> Fleet? {
   smallest_fleet(simple_totals(demands.map(demand => number(demand)), 100), number(target))
@@ -125,4 +125,29 @@ test "a lone station's capacity takes a robot for each bench" (
   target = number("{125 * benches}").div(scale)
   check_capacity([lone], target)
   expect smallest_fleet(Totals([lone.load()], number("0"), benches + 1), target) == Int(benches)
+}
+
+test "a share is of the first station with the lowest capacity, and isn't rounded" {
+  packing = Station { ..station("packing", "35", "1"), benches: 2 }
+  warehouse: Stations = [station("closed", "900", "0"), packing, station("label", "17.5", "1")]
+  share = goal(warehouse, :share(number("62.5")))
+  expect share.share_of == packing
+  expect is_same(share.orders_per_hour, number("900").div(number("7")))
+}
+
+test "a target in orders an hour is the goal as it stands" {
+  expect goal([station("pack", "30", "1")], :orders(number("62.5")))
+    == Goal { orders_per_hour: number("62.5"), share_of: none }
+}
+
+// With m equal stations, n robots reach n / (n + m - 1) of the capacity, whatever that is.
+test "a share that's met exactly doesn't cost another robot" (digits: Digits) {
+  for fleet in [1, 50, 75, 99] {
+    warehouse: Stations = List.filled(101 - fleet, station("pack", "0.{digits}", "7"))
+    totals = Totals(warehouse.map(listed => listed.load()), number("0"), 100)
+    exact = goal(warehouse, :share(number("{fleet}")))
+    above = goal(warehouse, :share(number("{fleet}.00000000000001")))
+    expect smallest_fleet(totals, exact.orders_per_hour) == fleet
+    expect smallest_fleet(totals, above.orders_per_hour) == fleet + 1
+  }
 }
