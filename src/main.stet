@@ -3,11 +3,11 @@ import cli
 import io
 import system
 import ./buzen { Fleet, Totals }
-import ./fraction { Fraction }
 import ./report
 import ./sizing
 import ./softfloat
 import ./stations
+import ./target { Target }
 
 const program_name = "fleet-sizer"
 
@@ -21,17 +21,14 @@ data Options {
   // a CSV with the columns station, service_seconds and visits_per_order, and optionally
   // drive_seconds and benches
   file: cli.FileOrDash,
-  target: Text,           // the orders an hour that the fleet has to finish
+  // the orders an hour that the fleet has to finish, or a share of the busiest station's capacity,
+  // such as 90%
+  target: Text,
   max_fleet: Fleet = 50,  // the largest fleet to try
 }
 
 Options is cli.Cli {
   file as "STATIONS", target as "-t --target ORDERS", max_fleet as "-n --max-fleet ROBOTS"
-}
-
-fn parse_target(text: Str) -> Fraction? {
-  target = try Fraction.parse(text)
-  if target.is_zero() { none } else { target }
 }
 
 fn complain(exit_code: u8, message: Str) -> u8 {
@@ -44,15 +41,24 @@ fn main() -> u8 {
   claim never panics except [softfloat.add_exponents, softfloat.exponent_gap, "deep recursion"]
 
   // Both verdicts are about the target as it was typed, with nothing rounded on the way.
-  claim before sizing.check_capacity(_, judged) {
-    any cli.read<Options>(_, _, _, _, _) returned typed { Fraction.parse(typed.target) == judged }
+  claim before sizing.goal(_, asked) {
+    any cli.read<Options>(_, _, _, _, _) returned typed { Target.parse(typed.target) == asked }
+  }
+
+  claim before sizing.check_capacity(floor, judged) {
+    any sizing.goal(measured, _) returned found {
+      measured == floor and found.orders_per_hour == judged
+    }
   }
 
   claim before sizing.smallest_fleet(_, judged) { sizing.check_capacity(target: judged) returned _ }
 
   options = cli.read<Options>(program_name) catch e { return cli.report(e) }
-  target = parse_target(options.target) else return cli.report(
-    cli.invalid(program_name, "--target has to be a number above 0, such as 90.5")
+  target = Target.parse(options.target) else return cli.report(
+    cli.invalid(
+      program_name,
+      "--target has to be a number above 0, such as 90.5, or a share such as 90%",
+    )
   )
 
   listing = stations.parse(io.reader_or_stdin(options.file.path()).read_all()) catch e {
@@ -60,7 +66,8 @@ fn main() -> u8 {
   }
 
   warehouse = listing.stations
-  sizing.check_capacity(warehouse, target) catch refusal {
+  goal = sizing.goal(warehouse, target)
+  sizing.check_capacity(warehouse, goal.orders_per_hour) catch refusal {
     return complain(exit_out_of_reach, report.out_of_reach(refusal))
   }
 
@@ -70,10 +77,16 @@ fn main() -> u8 {
     return complain(exit_output_lost, "the table is incomplete: {e}")
   }
 
-  fleet = sizing.smallest_fleet(totals, target)
+  if goal.share_of is some(busiest) {
+    // The station's name is escaped, as it is in a complaint.
+    Console.print("\n{system.unquoted_line(report.share(goal.orders_per_hour, busiest))}")
+  }
+
+  fleet = sizing.smallest_fleet(totals, goal.orders_per_hour)
     else return complain(exit_fleet_too_small, report.shortfall(totals))
 
-  Console.print("\n{report.recommendation(totals, fleet)}")
+  if goal.share_of is none { Console.print("") }
+  Console.print(report.recommendation(totals, fleet))
   if listing.has_floor_columns { Console.print(report.whereabouts(totals, fleet)) }
   0
 }

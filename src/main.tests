@@ -450,3 +450,200 @@ test "a whole number of robots isn't printed as just under itself" with scenario
     }
   })
 }
+
+test "a share is restated between the table and the recommendation" with scenarios {
+  with_tool(() => {
+    input = """
+      station,service_seconds,visits_per_order
+      picking,8,3
+      packing east,50,0.6
+      packing west,55,0.4
+      charger,300,0.02
+
+      """
+    stdout = """
+      robots  orders/hour  wait/order (s)  robots in line
+           1       43.902           0.000           0.000
+           2       67.706          24.341           0.457
+           3       82.195          49.394           1.127
+           4       91.731          74.980           1.910
+           5       98.363         100.994           2.759
+           6      103.164         127.373           3.650
+           7      106.744         154.077           4.568
+           8      109.472         181.078           5.506
+           9      111.587         208.356           6.458
+
+      Target: 108.000 orders an hour. The busiest station, "packing east", has a capacity of 120.000 orders an hour.
+      Recommended fleet: 8 robots, for 109.472 orders an hour.
+
+      """
+    expect run_command("- --target 90% --max-fleet 9", input: input) == CommandResult { stdout }
+  })
+}
+
+test "a share's figures are rounded down, and the line on the robots is still last" with scenarios {
+  with_tool(() => {
+    input = """
+      station,service_seconds,visits_per_order,drive_seconds,benches
+      picking,20,2,40,3
+      packing,35,1,25,2
+      label,17.5,1,10,1
+
+      """
+    stdout = """
+      robots  orders/hour  wait/order (s)  robots in line
+           1       17.349           0.000           0.000
+           2       34.453           1.475           0.014
+           3       51.143           3.672           0.052
+           4       67.229           6.691           0.124
+           5       82.522          10.621           0.243
+           6       96.846          15.533           0.417
+           7      110.052          21.481           0.656
+           8      122.034          28.498           0.966
+           9      132.734          36.596           1.349
+
+      Target: 128.571 orders an hour. The busiest station, "packing", has a capacity of 205.714 orders an hour.
+      Recommended fleet: 9 robots, for 132.734 orders an hour.
+      Robots on average: 4.240 driving, 3.410 being served, 1.349 in line.
+
+      """
+    expect run_command("- --target 62.5% --max-fleet 9", input: input) == CommandResult { stdout }
+  })
+}
+
+test "a share that's met exactly takes no more robots, and the first of a tie is named"
+    with scenarios {
+  with_tool(() => {
+    input = """
+      station,service_seconds,visits_per_order
+      east,30,1
+      west,15,2
+
+      """
+    stdout = """
+      robots  orders/hour  wait/order (s)  robots in line
+           1       60.000           0.000           0.000
+           2       80.000          30.000           0.666
+           3       90.000          60.000           1.500
+           4       96.000          90.000           2.400
+
+      Target: 90.000 orders an hour. The busiest station, "east", has a capacity of 120.000 orders an hour.
+      Recommended fleet: 3 robots, for 90.000 orders an hour.
+
+      """
+    expect run_command("- --target 75% --max-fleet 4", input: input) == CommandResult { stdout }
+  })
+}
+
+test "the whole of a lone station's capacity is met, though no decimal equals it" with scenarios {
+  with_tool(() => {
+    input = """
+      station,service_seconds,visits_per_order,drive_seconds,benches
+      closed,40,0,,
+      packing,7,1,,3
+
+      """
+    stdout = """
+      robots  orders/hour  wait/order (s)  robots in line
+           1      514.285           0.000           0.000
+           2     1028.571           0.000           0.000
+           3     1542.857           0.000           0.000
+           4     1542.857           2.333           1.000
+
+      Target: 1542.857 orders an hour. The busiest station, "packing", has a capacity of 1542.857 orders an hour.
+      Recommended fleet: 3 robots, for 1542.857 orders an hour.
+      Robots on average: 0.000 driving, 3.000 being served, 0.000 in line.
+
+      """
+    expect run_command("- --target 100% --max-fleet 4", input: input) == CommandResult { stdout }
+  })
+}
+
+const packing_floor = floor_header + "storage,0,2,105,\npacking,120,1,30,4\nlabel,10,1,,\n"
+
+test "a share is restated even if every fleet falls short" with scenarios {
+  with_tool(() => {
+    stdout = """
+      robots  orders/hour  wait/order (s)  robots in line
+           1        9.729           0.000           0.000
+           2       19.445           0.270           0.001
+           3       29.145           0.554           0.004
+           4       38.829           0.854           0.009
+           5       48.452           1.501           0.020
+
+      Target: 114.000 orders an hour. The busiest station, "packing", has a capacity of 120.000 orders an hour.
+
+      """
+    message = "no fleet up to 5 meets the target: the largest finishes 48.452 orders an hour. "
+      + "Try a larger --max-fleet"
+    expect run_command("- --target 95% --max-fleet 5", input: packing_floor)
+      == CommandResult { ..complaint(1, message), stdout }
+  })
+}
+
+test "a share above 100 is refused as beyond capacity" with scenarios {
+  with_tool(() => {
+    message = "no fleet can meet the target: the busiest station, \"packing\", "
+      + "has a capacity of 120.000 orders an hour"
+    for target in ["100.5%", "100.{"0".repeat(40)}1%", "1{"0".repeat(40)}%"] {
+      expect run_command("- --target {target} --max-fleet 5", input: packing_floor)
+        == complaint(3, message)
+    }
+  })
+}
+
+test "100% is refused where a fleet can only approach the capacity" with scenarios {
+  with_tool(() => {
+    for rows in ["packing,7,1,,3\nlabel,0.001,1,,\n", "packing,7,1,0.001,3\n"] {
+      input = floor_header + rows
+      expect run_command("- -t 100% -n 1000", input: input) == never_reached("packing", "1542.857")
+      expect run_command("- -t 99.{"9".repeat(40)}% -n 1", input: input).exit_code == 1
+    }
+  })
+}
+
+// One robot finishes 72 orders an hour, which is 60% of the capacity.
+test "a share is judged unrounded, though it's restated rounded down" with scenarios {
+  with_tool(() => {
+    start = "{three_rows}\nTarget: 72.000 orders an hour. "
+      + "The busiest station, \"pack\", has a capacity of 120.000 orders an hour.\n"
+    expect run_command("in -t 60% -n 3").stdout
+      == "{start}Recommended fleet: 1 robot, for 72.000 orders an hour.\n"
+    expect run_command("in -t 60.0008% -n 3").stdout
+      == "{start}Recommended fleet: 2 robots, for 94.736 orders an hour.\n"
+  })
+}
+
+test "a share's station is named as in a refusal, and can't control the terminal" with scenarios {
+  with_tool(() => {
+    names = [
+      ("Süd\u{1b}[2J", `Süd\x1b[2J`),
+      ("two\r\nlines", `two\x0d\x0alines`),
+      ("left\u{202e}right", `left\xe2\x80\xaeright`),
+      ("a\"\"b\\c\td", "a\"b\\c\td"),
+    ]
+    for (cell, written) in names {
+      input = "{header}\"{cell}\",30,1"
+      named = "busiest station, \"{written}\", has a capacity of 120.000 orders an hour"
+      expect run_command("- -t 101%", input: input).stderr.ends_with("the {named}\n")
+      expect run_command("- -t 50%", input: input).stdout
+        .contains("\n\nTarget: 60.000 orders an hour. The {named}.\nRecommended")
+    }
+  })
+}
+
+test "a target that's neither form exits with 2" with scenarios {
+  with_tool(() => {
+    message =
+      "--target has to be a number above 0, such as 90.5, or a share such as 90% " + "(see --help)"
+    for target in ["0%", "%", "90 %", "90%%", "ninety", "0"] {
+      expect run_command("in --target '{target}'") == complaint(2, message)
+    }
+  })
+}
+
+test "--help describes the share" with scenarios {
+  with_tool(() => {
+    expect run_command("--help").stdout.contains("a share of the busiest station's capacity")
+  })
+}

@@ -2,6 +2,7 @@
 import ./buzen { Fleet, Totals }
 import ./fraction { Fraction }
 import ./sizing { OutOfReach }
+import ./stations { Station }
 
 const printed_places = 3
 const headings: List<Text> = ["robots", "orders/hour", "wait/order (s)", "robots in line"]
@@ -28,6 +29,11 @@ fn row(totals: Totals, fleet: Fleet) -> List<Text> {
   ]
 }
 
+// Says what a share of the capacity comes to.
+pub fn share(target: Fraction, busiest: Station) -> Text {
+  "Target: {rate(target)}. The {bottleneck(busiest)}."
+}
+
 pub fn recommendation(totals: Totals, fleet: Fleet) -> Text {
   "Recommended fleet: {fleet.with_noun("robot", "robots")}, for {rate(totals.orders_per_hour(fleet))}."
 }
@@ -46,10 +52,13 @@ pub fn shortfall(totals: Totals) -> Text {
 }
 
 pub fn out_of_reach(refusal: OutOfReach) -> Text {
-  reason = "no fleet can meet the target: the busiest station, \"{refusal.busiest.name}\", "
-    + "has a capacity of {rate(sizing.capacity(refusal.busiest))}"
+  reason = "no fleet can meet the target: the {bottleneck(refusal.busiest)}"
   if refusal.is_beyond_capacity { return reason }
   "{reason}, which a fleet can approach but never reach. Try a lower --target"
+}
+
+fn bottleneck(busiest: Station) -> Text {
+  "busiest station, \"{busiest.name}\", has a capacity of {rate(sizing.capacity(busiest))}"
 }
 
 fn rate(orders_per_hour: Fraction) -> Text { "{figure(orders_per_hour)} orders an hour" }

@@ -1,5 +1,4 @@
 import ./helpers { number, simple_totals }
-import ./stations { Station }
 
 type Thousandths = Int where 2 <= it <= 1_000_000_000
 type Places = Int where 4 <= it <= 30
