@@ -49,6 +49,19 @@ pub fn Fraction.exceeds(self, other: Fraction) -> Bool {
   @numerator.mul(other.denominator).compare(other.numerator.mul(@denominator)) > 0
 }
 
+// Returns a fraction that's no larger, and agrees to about twice a float's digits. It's quick to
+// compare, however many digits this one has.
+pub fn Fraction.short_lower_bound(self) -> Fraction {
+  claim result.value().is_at_most(@value())
+
+  excess = min(@numerator.bit_length(), @denominator.bit_length()) - 128
+  if excess <= 0 { return self }
+  Fraction {
+    numerator: @numerator.shr(excess),
+    denominator: @denominator.shr(excess).add(Nat.from_u64(1)),
+  }
+}
+
 // Of two decimals' denominators, one divides the other. The sum keeps the larger, so that it
 // doesn't get longer with every term.
 pub fn Fraction.add(self, other: Fraction) -> Fraction {

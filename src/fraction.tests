@@ -38,3 +38,10 @@ test "a sum is exact, and has no more places than its terms" {
   expect a.add(b) == number("2.625")
   expect is_same(number("1").div_whole(3).add(number("0.5")), number("5").div_whole(6))
 }
+
+test "a long fraction's lower bound is short, and just below it" {
+  long = number("{each("0.000", "30.", "1000000000.")}{"3".repeat(1000)}")
+  bound = long.short_lower_bound()
+  expect bound.numerator.bit_length() < 200 and bound.denominator.bit_length() < 200
+  expect long.exceeds(bound) and bound.exceeds(long.mul(number("0.{"9".repeat(37)}")))
+}

@@ -169,6 +169,10 @@ pub fn smallest_fleet(totals: Totals, target: Fraction) -> Fleet? {
     }
   }
 
+  // A share has as many digits as the busiest station's numbers, which may be too many to multiply
+  // for every fleet.
+  nearly = target.short_lower_bound()
+
   // A binary search would rely on the computed throughput never falling, and rounding can break
   // that.
   for fleet in 1..=totals.largest_fleet() {
@@ -177,7 +181,7 @@ pub fn smallest_fleet(totals: Totals, target: Fraction) -> Fleet? {
     }
 
     throughput = totals.orders_per_hour(fleet)
-    if not target.exceeds(throughput) { return fleet }
+    if not nearly.exceeds(throughput) and not target.exceeds(throughput) { return fleet }
     proof rational.at_most_is_transitive(
       target.value(),
       totals.exact.orders_per_hour(fleet),

@@ -151,3 +151,11 @@ test "a share that's met exactly doesn't cost another robot" (digits: Digits) {
     expect smallest_fleet(totals, above.orders_per_hour) == fleet + 1
   }
 }
+
+test "a long target is judged by its last digit, and not by its lower bound" {
+  totals = simple_totals([number("20"), number("30")], 3)
+  (one, tiny) = (number("1.{"0".repeat(100)}"), number("0.{"0".repeat(99)}1"))
+  met = totals.orders_per_hour(2).mul(one)
+  expect smallest_fleet(totals, met) == 2
+  expect smallest_fleet(totals, met.add(tiny)) == 3
+}

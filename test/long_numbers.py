@@ -10,9 +10,9 @@ FLOOR_HEADER = HEADER + ",drive_seconds,benches"
 MANY_STATIONS = [f"s{index},2,2" for index in range(100_000)]
 
 
-def cpu_seconds(stations, header, largest_fleet=1):
+def cpu_seconds(stations, header, largest_fleet=1, target="0.001"):
     listing = "\n".join([header, *stations])
-    command = [os.environ["PROGRAM"], "-", "--target=0.001", f"--max-fleet={largest_fleet}"]
+    command = [os.environ["PROGRAM"], "-", f"--target={target}", f"--max-fleet={largest_fleet}"]
     before = resource.getrusage(resource.RUSAGE_CHILDREN).ru_utime
     subprocess.run(command, input=listing, text=True, stdout=subprocess.DEVNULL, check=True)
     return resource.getrusage(resource.RUSAGE_CHILDREN).ru_utime - before
@@ -43,3 +43,9 @@ for drive in ["5." + DIGITS, "0." + "0" * len(DIGITS) + "1"]:
     apart = cpu_seconds(long, FLOOR_HEADER) + cpu_seconds(short, FLOOR_HEADER, 100_000)
     together = cpu_seconds(long, FLOOR_HEADER, 100_000)
     assert together <= 10 * apart + 1, f"it took {together:.1f} s, and its parts took {apart:.1f} s"
+
+# Nor is a long capacity that the target is a share of. It takes 99,999 robots to reach this one.
+long, short = ([f"{name},{service},1" for name in "ab"] for service in ["30." + DIGITS, "30"])
+apart = cpu_seconds(long, HEADER, 1, "50%") + cpu_seconds(short, HEADER, 100_000, "99.999%")
+together = cpu_seconds(long, HEADER, 100_000, "99.999%")
+assert together <= 10 * apart + 1, f"it took {together:.1f} s, and its parts took {apart:.1f} s"
