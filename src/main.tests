@@ -647,3 +647,27 @@ test "--help describes the share" with scenarios {
     expect run_command("--help").stdout.contains("a share of the busiest station's capacity")
   })
 }
+
+type Hundredths = Int where 1 <= it <= 10_100
+type Floor = List<(Amount, Amount, Amount)> where it.size <= 3
+
+// Returns 31 if none of 30 fleets reaches the share, and 32 if it's refused.
+fn fleet_for_share(share: Hundredths, input: Str) -> Int {
+  run = run_command("- -t {share / 100}.{(share % 100).zero_pad(2)}% -n 30", input: input)
+  if run.exit_code == 1 { return 31 }
+  if run.exit_code == 3 { return 32 }
+  (_, some(rest)) = run.stdout.cut_text("Recommended fleet: ") else panic("there is one")
+  rest.cut(' ').0.to_int() else panic("it's a number")
+}
+
+test "a larger share never gets a smaller fleet" (others: Floor, share: Hundredths) with scenarios {
+  var input = "{floor_header}pack,7,1,,3\n"
+  for at, (seconds, drive, spare_benches) in others {
+    input.add("s{at},{seconds},1,{drive},{spare_benches + 1}\n")
+  }
+
+  shares: List<Hundredths> = [1, 5000, 9000, 9999, 10_000, 10_001, share]
+  with_tool(() => {
+    expect shares.sorted().map(asked => fleet_for_share(asked, input)).is_sorted()
+  })
+}

@@ -69,7 +69,13 @@ def draw_station(rng):
     )
 
 
-def check(rng, station_count, largest_fleet):
+def draw_share(rng, reached):
+    """`reached` is the part of the capacity that one of the fleets reaches."""
+    shares = ["100", "100.001", "50", decimal(rng, 100, 2), figure(100 * reached)]
+    return rng.choice([share for share in shares if Fraction(share) > 0])
+
+
+def check(rng, station_count, largest_fleet, is_share=False):
     stations = [draw_station(rng) for _ in range(station_count)]
     working = [station for station in stations if demand(station) > 0]
     if not working:
@@ -79,8 +85,12 @@ def check(rng, station_count, largest_fleet):
     rows = list(mean_value_analysis(working, drive, largest_fleet))
     busiest = min(working, key=capacity)
     limit = capacity(busiest)
-    typed = figure(rng.choice([limit, limit + 1, limit / 2, rng.choice(rows).throughput]))
-    target = Fraction(typed)
+    if is_share:
+        percent = draw_share(rng, rng.choice(rows).throughput / limit)
+        typed, target = f"{percent}%", limit * Fraction(percent) / 100
+    else:
+        typed = figure(rng.choice([limit, limit + 1, limit / 2, rng.choice(rows).throughput]))
+        target = Fraction(typed)
 
     listing = "station,service_seconds,visits_per_order,drive_seconds,benches\n" + "".join(
         f"s{index},{','.join(map(str, station))}\n" for index, station in enumerate(stations)
@@ -105,6 +115,13 @@ def check(rng, station_count, largest_fleet):
         assert throughput in {figure(row.throughput), figure(highest)}, case
         assert [fleet, *rest] == [str(row.fleet), waiting(row.wait), waiting(row.in_line)], case
 
+    if is_share:
+        restated, _, verdict = verdict.partition("\n")
+        assert restated == (
+            f"Target: {figure(target)} orders an hour. The busiest station, "
+            f'"s{stations.index(busiest)}", has a capacity of {figure(limit)} orders an hour.'
+        ), case
+
     chosen = next((row for row in rows if row.throughput >= target), None)
     if chosen is None:
         assert (run.returncode, verdict) == (1, ""), case
@@ -121,5 +138,6 @@ def check(rng, station_count, largest_fleet):
 
 
 rng = random.Random(1)
-exit_codes = {check(rng, rng.randint(1, 7), rng.randint(1, 30)) for _ in range(400)}
-assert exit_codes >= {0, 1, 3}
+for is_share in [False, True]:
+    exit_codes = {check(rng, rng.randint(1, 7), rng.randint(1, 30), is_share) for _ in range(400)}
+    assert exit_codes >= {0, 1, 3}
