@@ -58,6 +58,8 @@ pub fn out_of_reach(refusal: OutOfReach) -> Text {
 }
 
 fn bottleneck(busiest: Station) -> Text {
+  require not busiest.demand().is_zero()
+
   "busiest station, \"{busiest.name}\", has a capacity of {rate(sizing.capacity(busiest))}"
 }
 

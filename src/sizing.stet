@@ -6,7 +6,7 @@ import ./rational { Rational }
 import ./stations { Station, Stations }
 import ./target { Target }
 
-part proofs/refusal
+part proofs/refusal, proofs/shares
 
 // The target is either beyond the busiest station's capacity, or exactly at it.
 pub data OutOfReach { busiest: Station, is_beyond_capacity: Bool }
@@ -58,10 +58,13 @@ spec fn is_overloaded(station: Station, target: Fraction) -> Bool {
     > 3600 * bench_orders(station) * target.denominator.value()
 }
 
-// Whether an hour's orders would keep the station's benches busy for `percent` of that hour.
-spec fn is_busy_for(station: Station, rate: Fraction, percent: Fraction) -> Bool {
-  100 * rate.numerator.value() * seconds(station) * percent.denominator.value()
-    == percent.numerator.value() * 3600 * bench_orders(station) * rate.denominator.value()
+// How many hundredths of an hour each of the station's benches gives to an order.
+spec fn percent_per_order(station: Station) -> Rational {
+  Rational { numerator: 100 * seconds(station), denominator: 3600 * bench_orders(station) }
+}
+
+spec fn percent_busy(station: Station, rate: Fraction) -> Rational {
+  rate.value().times(percent_per_order(station))
 }
 
 pub fn goal(warehouse: Stations, target: Target) -> Goal {
@@ -69,7 +72,8 @@ pub fn goal(warehouse: Stations, target: Target) -> Goal {
     :orders(per_hour) => result.orders_per_hour == per_hour and result.share_of is none
     :share(percent) => result.share_of is some(busiest)
       and warehouse.has(busiest)
-      and is_busy_for(busiest, result.orders_per_hour, percent)
+      and seconds(busiest) > 0
+      and percent_busy(busiest, result.orders_per_hour).is_same_as(percent.value())
       and every station in warehouse { not is_busier(station, busiest) }
   }
 
@@ -77,7 +81,9 @@ pub fn goal(warehouse: Stations, target: Target) -> Goal {
     :orders(per_hour) => Goal { orders_per_hour: per_hour, share_of: none }
     :share(percent) => {
       busiest = busiest_station(warehouse)
-      Goal { orders_per_hour: capacity(busiest).mul(percent).div_whole(100), share_of: busiest }
+      orders_per_hour = capacity(busiest).mul(percent).div_whole(100)
+      proof share_keeps_benches_busy(busiest, percent.value(), orders_per_hour)
+      Goal { orders_per_hour, share_of: busiest }
     }
   }
 }
@@ -153,7 +159,9 @@ fn busiest_station(stations: [Station]) -> Station {
 // Returns none if even the largest fleet falls short.
 pub fn smallest_fleet(totals: Totals, target: Fraction) -> Fleet? {
   claim if result is some(chosen) {
-    chosen <= totals.largest_fleet() and not target.is_above(totals.orders_per_hour(chosen))
+    chosen <= totals.largest_fleet()
+      and totals.orders_per_hour(chosen) returns _
+      and not target.is_above(totals.orders_per_hour(chosen))
   }
 
   claim every fleet in 1..=totals.largest_fleet() {
@@ -181,6 +189,7 @@ pub fn smallest_fleet(totals: Totals, target: Fraction) -> Fleet? {
     }
 
     throughput = totals.orders_per_hour(fleet)
+    proof rational.at_most_is_transitive(nearly.value(), target.value(), throughput.value())
     if not nearly.exceeds(throughput) and not target.exceeds(throughput) { return fleet }
     proof rational.at_most_is_transitive(
       target.value(),
