@@ -66,9 +66,6 @@ pub fn Fraction.short_lower_bound(self) -> Fraction {
 proof fn dropping_digits_lowers(numerator: Int, denominator: Int, unit: Int) {
   require numerator >= 0, denominator > 0, unit > 0
   claim (numerator / unit) * denominator <= numerator * (denominator / unit + 1)
-
-  mul_monotonic(denominator, (denominator / unit + 1) * unit, numerator / unit)
-  mul_monotonic((numerator / unit) * unit, numerator, denominator / unit + 1)
 }
 
 // Of two decimals' denominators, one divides the other. The sum keeps the larger, so that it

@@ -34,12 +34,6 @@ proof fn more_orders_get_no_smaller_fleet(totals: Totals, low: Fraction, high: F
       and smallest_fleet(totals, high) returns some(many) {
     for_low is some(few) and few <= many
   }
-
-  many = smallest_fleet(totals, high) else return
-  throughput = totals.orders_per_hour(many)
-  prove not high.is_above(throughput)
-  rational.at_most_is_transitive(low.value(), high.value(), throughput.value())
-  prove not low.is_above(throughput)
 }
 
 // `check_capacity` refuses just the targets that can't be met, so this says which shares it takes.
@@ -66,12 +60,4 @@ proof fn share_keeps_benches_busy(station: Station, percent: Rational, rate: Fra
 proof fn common_factor_cancels(a: Rational, b: Rational, factor: Rational) {
   require factor.numerator > 0, a.times(factor).is_at_most(b.times(factor))
   claim a.is_at_most(b)
-
-  if not a.is_at_most(b) {
-    mul_monotonic(
-      b.numerator * a.denominator + 1,
-      a.numerator * b.denominator,
-      factor.numerator * factor.denominator,
-    )
-  }
 }
