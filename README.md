@@ -21,9 +21,9 @@ robots  orders/hour  wait/order (s)  robots in line
 Recommended fleet: 6 robots, for 103.164 orders an hour.
 ```
 
-`--target` is in orders an hour, and `--max-fleet` is 50 by default. The wait is the time that an
-average order spends in all of its lines, without the service itself. The stations come from a CSV
-file, or from standard input with `-`:
+`--target` is in orders an hour, or is a share of the capacity, such as `90%`. `--max-fleet` is 50
+by default. The wait is the time that an average order spends in all of its lines, without the
+service itself. The stations come from a CSV file, or from standard input with `-`:
 
 ```text
 station,service_seconds,visits_per_order
@@ -45,6 +45,31 @@ service time and visits above 0, and an order has no driving. Then it takes a ro
 | 2 | The options or the list of stations can't be used. |
 | 3 | No fleet of any size could meet the target, and the message names the busiest station. |
 | 101, 102 | Output was lost, or memory ran out. |
+
+## A share of the capacity
+To compare layouts, give `--target` a share, such as `90%` or `87.5%`. It stands for that many
+hundredths of the busiest station's capacity.
+
+    tmp/fleet-sizer examples/warehouse.csv --target 90% --max-fleet 8
+
+```text
+robots  orders/hour  wait/order (s)  robots in line
+     1       43.902           0.000           0.000
+     2       67.706          24.341           0.457
+     3       82.195          49.394           1.127
+     4       91.731          74.980           1.910
+     5       98.363         100.994           2.759
+     6      103.164         127.373           3.650
+     7      106.744         154.077           4.568
+     8      109.472         181.078           5.506
+
+Target: 108.000 orders an hour. The busiest station, "packing east", has a capacity of 120.000 orders an hour.
+Recommended fleet: 8 robots, for 109.472 orders an hour.
+```
+
+The line after the table says what the share comes to, and ends the output if no fleet up to
+`--max-fleet` reaches it. A share above 100 is refused, as any target beyond the capacity is. So is
+`100%`, wherever a fleet can only approach the capacity.
 
 ## Driving and benches
 A list may have either of two more columns, or both:
@@ -98,7 +123,7 @@ Buzen's method (src/buzen.stet) totals the weights of all placements of the robo
 time. The first example's total overflows a hardware float at about 200 robots, so the recurrence
 runs in software floats with a 64-bit significand and a 64-bit exponent (src/softfloat.stet). The
 figures are exact fractions of those totals. The throughput is raised by the most that the floats'
-rounding can have taken from it, and is then compared with the target as it was typed. The wait is
+rounding can have taken from it, and is then compared with the unrounded target. The wait is
 how much longer an order takes than a lone robot's would, and is 0 if rounding alone could explain
 that. Figures are printed rounded down to three places, and all but a throughput or a capacity are
 first rounded to nine.
@@ -137,7 +162,9 @@ averages add up to the fleet exactly. The proof stops before the figures are pri
 as given that the warehouse spends time in each placement in proportion to its weight.
 
 **The verdict**
-- The target that's judged is the exact value of what was typed for `--target`.
+- A target is a number above 0, with one `%` after it for a share, and no other text is taken for one.
+- The target that's judged is the exact value of what was typed for `--target`. For a share, it's
+  exactly that many hundredths of the lowest capacity on the list.
 - Given the stations as they were read, with their drives and benches, a target is refused exactly
   when no fleet of any size could meet it with no rounding. The station that's blamed is on the
   list, and none has a lower capacity.
@@ -147,6 +174,10 @@ as given that the warehouse spends time in each placement in proportion to its w
   chosen only if none up to `--max-fleet` does.
 - Rounding never costs a robot: if a fleet's exact throughput meets the target, that fleet or a
   smaller one is chosen. A smaller one can miss the target only by the 4e above.
+- No share below 100 is refused, and every one above 100 is. 100 itself is accepted exactly when
+  just one station is working and an order has no driving.
+- With the same stations and `--max-fleet`, if a share gets a fleet, then every smaller share gets
+  one that's no larger.
 
 **Memory.** The recurrence keeps one total for each fleet size, and its loop over them
 allocates nothing. The room that it's given for a station's benches is only measured.
@@ -166,13 +197,14 @@ figure.
   the proved functions, and that it reports their answers.
 - All that's printed, and the exit codes. The built program's table is compared with mean value
   analysis in 60-digit decimals, and with the formula for equal stations at 200,000 robots. With
-  driving and benches, it's compared with mean value analysis in exact fractions.
+  driving and benches, it's compared with mean value analysis in exact fractions, for shares too.
 - That a throughput or a capacity is rounded down wherever it's printed.
-- That the first of equally busy stations is the one named.
+- That the first of equally busy stations is the one named, and that its name can't control the
+  terminal.
 - The whole program's memory. test/memory.py measures it with many robots, many stations and many
   benches, and allows 16 bytes for each fleet size and 512 for each station, above a fixed amount.
-- That one long number doesn't slow down the work on every station, and that a floor of a thousand
-  benches with 100,000 robots takes seconds.
+- That one long number doesn't slow down the work on every station, nor a share's search through the
+  fleets, and that a floor of a thousand benches with 100,000 robots takes seconds.
 
 To run it all, use `stet prove --thorough` and `stet test --thorough --scripts`, which needs
 python3.
