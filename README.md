@@ -134,6 +134,9 @@ takes a step for each of them, and 32 bytes for each while it's being added. A h
 ten benches each, with driving and 100,000 robots, took a second.
 
 ## What's proved
+The proofs start from the stations as they were read, and stop before anything is printed. Reading
+the list, passing it from one step to the next and printing the answers are only tested.
+
 **Rounding**
 - A decimal is read as its exact value, and no other text is taken for a number.
 - A station's service time times its visits is worked out exactly, and so is an order's driving.
@@ -158,29 +161,29 @@ So a wait that's tiny beside the driving and service may have few digits right, 
 The wait and the robots in line are exactly 0 if every working station has a bench for each robot.
 
 The model counts a robot as in line only if all of its station's benches are in use, and its three
-averages add up to the fleet exactly. The proof stops before the figures are printed, and it takes
-as given that the warehouse spends time in each placement in proportion to its weight.
+averages add up to the fleet exactly. It takes as given that the warehouse spends time in each
+placement in proportion to its weight.
 
 **The verdict**
 - A target is a number above 0, with one `%` after it for a share, and no other text is taken for one.
 - The target that's judged is the exact value of what was typed for `--target`. For a share, it's
   exactly that many hundredths of the lowest capacity on the list.
-- Given the stations as they were read, with their drives and benches, a target is refused exactly
-  when no fleet of any size could meet it with no rounding. The station that's blamed is on the
-  list, and none has a lower capacity.
-- A refused target counts as beyond capacity, and not at it, exactly when it would give each bench
-  of some station more than an hour's work in an hour.
+- A target is refused exactly when no fleet of any size could meet it with no rounding. The station
+  that's blamed is on the list, and none has a lower capacity.
+- A refusal always tells a target above the capacity from one that's exactly at it.
 - The fleet that's chosen is the smallest whose computed throughput meets the target, and none is
   chosen only if none up to `--max-fleet` does.
 - Rounding never costs a robot: if a fleet's exact throughput meets the target, that fleet or a
-  smaller one is chosen. A smaller one can miss the target only by the 4e above.
+  smaller one is chosen. A smaller one may fall short, by at most 4e of the target.
 - No share below 100 is refused, and every one above 100 is. 100 itself is accepted exactly when
   just one station is working and an order has no driving.
 - With the same stations and `--max-fleet`, if a share gets a fleet, then every smaller share gets
   one that's no larger.
 
-**Memory.** The recurrence keeps one total for each fleet size, and its loop over them
-allocates nothing. The room that it's given for a station's benches is only measured.
+**Memory** grows with the largest fleet, and not with the fleet times the stations or the benches.
+Two parts of that are proved: the recurrence ends with one total for each fleet size, and the loop
+that adds a station to those totals allocates nothing. The rest is only measured, including the
+work on driving and the room for a station's benches.
 
 **No input makes the program panic,** apart from the two checks below. In particular no total is
 zero, and every number can be converted to a float. That doesn't cover running out of memory or
