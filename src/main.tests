@@ -671,3 +671,47 @@ test "a larger share never gets a smaller fleet" (others: Floor, share: Hundredt
     expect shares.sorted().map(asked => fleet_for_share(asked, input)).is_sorted()
   })
 }
+
+test "a misspelled column is named, after a recommendation" with scenarios {
+  with_tool(() => {
+    input = """
+      station,service_seconds,visits_per_order,drive seconds,benches, Note\u{20}
+      storage,0,2,105,,
+      packing,120,1,30,4,new
+      label,10,1,,,
+
+      """
+    stdout = """
+      robots  orders/hour  wait/order (s)  robots in line
+           1       27.692           0.000           0.000
+           2       55.058           0.769           0.011
+           3       82.037           1.647           0.037
+           4      108.552           2.654           0.080
+           5      116.301          24.769           0.800
+
+      Target: 108.000 orders an hour. The busiest station, "packing", has a capacity of 120.000 orders an hour.
+      Recommended fleet: 4 robots, for 108.552 orders an hour.
+      Robots on average: 0.000 driving, 3.919 being served, 0.080 in line.
+
+      """
+    expect run_command("- --target 90% --max-fleet 5", input: input)
+      == CommandResult { ..complaint(0, `ignored columns: "drive seconds", "Note"`), stdout }
+  })
+}
+
+test "a misspelled column is named after a refusal, but one with no name isn't" with scenarios {
+  with_tool(() => {
+    input = """
+      station,service_seconds,visits_per_order,,drive_seconds,bench,
+      storage,0,2,,105,,
+      packing,120,1,,30,4,
+      label,10,1,,,,
+
+      """
+    stderr = "fleet-sizer: no fleet can meet the target: the busiest station, \"packing\", "
+      + "has a capacity of 30.000 orders an hour\n"
+      + "fleet-sizer: ignored columns: \"bench\"\n"
+    expect run_command("- --target 100 --max-fleet 14", input: input)
+      == CommandResult { exit_code: 3, stderr }
+  })
+}
