@@ -715,3 +715,48 @@ test "a misspelled column is named after a refusal, but one with no name isn't" 
       == CommandResult { exit_code: 3, stderr }
   })
 }
+
+// Columns that the program has no use for. `#` stands for a number, since names can't repeat.
+table OtherColumn | cell: Str            | shown: Str {
+  unnamed         | ""                   | ""
+  only_spaces     | " \u{a0}"            | ""
+  padded          | "\tLast Checked # "  | "Last Checked #"
+  nearly_known    | "Benches#"           | "Benches#"
+  quoted          | "\"\"\"Süd\"\", #\"" | "\"Süd\", #"
+  with_controls   | "\"#\r\n\u{1b}[2J\"" | `#\x0d\x0a\x1b[2J`
+}
+
+type OtherColumns = List<(Amount, OtherColumn)> where it.size <= 6
+
+test "other columns are all named, last and in order, and change nothing else" (
+  others: OtherColumns,
+) with scenarios {
+  known = [("Station", "pack"), (" service_seconds", "30"), ("VISITS_PER_ORDER", "1")]
+  var names = List<Text>(), cells = List<Text>(), shown = List<Text>()
+  for place in 0..=known.size {
+    for at, (wanted_place, other) in others {
+      if wanted_place != place { continue }
+      names.push(other.cell.replace("#", "{at}"))
+      cells.push("7")
+      if not other.shown.is_empty() { shown.push("\"{other.shown.replace("#", "{at}")}\"") }
+    }
+
+    if known.get(place) is some((name, cell)) {
+      names.push(name)
+      cells.push(cell)
+    }
+  }
+
+  input = "{names.join(",")},drive_seconds,benches\n{cells.join(",")},30,1\n"
+  warning = if shown.is_empty() { "" } else { "fleet-sizer: ignored columns: {shown.join(", ")}\n" }
+  with_tool(() => {
+    for (target, exit_code) in [("60", 0), ("50%", 0), ("119", 1), ("99%", 1), ("120", 3)] {
+      plain = run_command("- -t {target} -n 2", input: "{floor_header}pack,30,1,30,1\n")
+      expect plain.exit_code == exit_code and not plain.stderr.contains("ignored")
+      expect run_command("- -t {target} -n 2", input: input)
+        == CommandResult { ..plain, stderr: plain.stderr + warning }
+    }
+
+    expect run_command("- -t 60", input: input + "short").stderr.lines().size == 1
+  })
+}

@@ -30,6 +30,11 @@ expect_text err 'no fleet up to 2'
 if [ -w /dev/full ]; then
   expect_exit 101 sh -c '"$PROGRAM" in --target 100 --max-fleet 2 > /dev/full'
   expect_text err 'the table is incomplete'
+
+  # Part of a table may have been read, so the columns that it ignores are still named.
+  sed 's/$/,bench/' in > misspelled
+  expect_exit 101 sh -c '"$PROGRAM" misspelled --target 100 > /dev/full'
+  expect_text err 'ignored columns: "bench"'
 fi
 
 expect_exit 3 "$PROGRAM" in --target 121
