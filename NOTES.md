@@ -20,6 +20,8 @@
 7. Every robot is counted once, as driving, being served or in line, so the three add up to the
    fleet apart from rounding. None is in line while a bench at its station is free.
 8. On the same floor, a larger share never gets a smaller fleet.
+9. I never get a table or a refusal for capacity without being told of every named column that was
+   ignored.
 
 ## Other rules
 - The target is never rounded, and nor are the stations' numbers before they're multiplied. So 45
@@ -45,4 +47,6 @@
 - The CSV's columns may be in any order and any case. Other columns, blank rows and spaces around a
   cell's text are ignored, including no-break ones. A quoted cell can't have spaces outside its
   quotes.
+- Ignored columns are named after any other message. That includes exit code 101, since part of a
+  table may have been read, but not 2. Their names are escaped as a station's name is.
 - Two columns can't have the same name, and a row that isn't blank needs a cell for each column.

@@ -38,6 +38,13 @@ capacity of 120 orders an hour. A higher target is refused. So is exactly 120, w
 approach but never reach. The capacity is only reached if just one station is working, with a
 service time and visits above 0, and an order has no driving. Then it takes a robot for each bench.
 
+Other columns are ignored, and a last line on standard error names them, so that a misspelled one
+shows. It changes neither the exit code nor standard output.
+
+```text
+fleet-sizer: ignored columns: "drive seconds", "Note"
+```
+
 | Exit code | Meaning |
 |-|-|
 | 0 | A fleet is recommended. |

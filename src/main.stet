@@ -6,7 +6,7 @@ import ./buzen { Fleet, Totals }
 import ./report
 import ./sizing
 import ./softfloat
-import ./stations
+import ./stations { Listing }
 import ./target { Target }
 
 const program_name = "fleet-sizer"
@@ -65,6 +65,15 @@ fn main() -> u8 {
     return complain(exit_bad_input, "{e}")
   }
 
+  exit_code = answer(listing, target, options.max_fleet)
+
+  // This comes last, so that it doesn't scroll away.
+  if listing.ignored_columns.is_empty() { return exit_code }
+  complain(exit_code, report.ignored_columns(listing.ignored_columns))
+}
+
+// Prints the table and the verdict, or the refusal, and returns the exit code.
+fn answer(listing: Listing, target: Target, max_fleet: Fleet) -> u8 {
   warehouse = listing.stations
   goal = sizing.goal(warehouse, target)
   sizing.check_capacity(warehouse, goal.orders_per_hour) catch refusal {
@@ -72,7 +81,7 @@ fn main() -> u8 {
   }
 
   drive = stations.total_driving(warehouse)
-  totals = Totals(warehouse.map(station => station.load()), drive, options.max_fleet)
+  totals = Totals(warehouse.map(station => station.load()), drive, max_fleet)
   io.with_stdout(add => report.each_table_line(totals, line => add("{line}\n"))) catch e {
     return complain(exit_output_lost, "the table is incomplete: {e}")
   }

@@ -57,6 +57,11 @@ pub fn out_of_reach(refusal: OutOfReach) -> Text {
   "{reason}, which a fleet can approach but never reach. Try a lower --target"
 }
 
+pub fn ignored_columns(names: [Text]) -> Text {
+  quoted = names.map(name => "\"{name}\"")
+  "ignored columns: {quoted.join(", ")}"
+}
+
 fn bottleneck(busiest: Station) -> Text {
   require not busiest.demand().is_zero()
 

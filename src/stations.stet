@@ -19,7 +19,8 @@ pub data Station {
 pub type Stations = List<Station> where it.any(station => not station.demand().is_zero())
 
 // `has_floor_columns` is whether the header has drive_seconds or benches, whatever is in them.
-pub data Listing { stations: Stations, has_floor_columns: Bool }
+// `ignored_columns` is the names of the columns that aren't read, in the header's order.
+pub data Listing { stations: Stations, has_floor_columns: Bool, ignored_columns: List<Text> }
 
 // Returns the seconds of service that the station gives to an average order.
 pub fn Station.demand(self) -> Fraction {
@@ -91,6 +92,7 @@ Problem is Shown {
 }
 
 const columns: List<Text> = ["station", "service_seconds", "visits_per_order"]
+const floor_columns: List<Text> = ["drive_seconds", "benches"]
 
 pub fn parse(input: [u8]) -> Listing {
   text = input.utf8() else fail Problem.not_utf8
@@ -98,6 +100,7 @@ pub fn parse(input: [u8]) -> Listing {
   // A `named_reader` would refuse a blank row that's too short, or take one for the header.
   var reader = csv.reader(text, ',')
   header = read_header(edit reader)
+  ignored_columns = reader.row.filter_map(cell => ignored_name(cell))
 
   var stations = List<Station>(), names = Set<Text>()
   while next_filled_row(edit reader) {
@@ -109,7 +112,8 @@ pub fn parse(input: [u8]) -> Listing {
 
   Listing {
     stations: Stations.of(stations) else fail Problem.no_work,
-    has_floor_columns: header.has("drive_seconds") or header.has("benches"),
+    has_floor_columns: floor_columns.any(column => header.has(column)),
+    ignored_columns,
   }
 }
 
@@ -139,6 +143,14 @@ fn read_header(edit reader: csv.Reader) -> List<Text> {
   }
 
   header
+}
+
+// Returns the name in a cell of the header, unless it's blank or its column is read.
+fn ignored_name(cell: Str) -> Text? {
+  name = unicode.trim(cell)
+  column = name.lower_ascii()
+  if name.is_empty() or columns.has(column) or floor_columns.has(column) { return none }
+  name
 }
 
 fn read_station(reader: csv.Reader, header: [Text]) -> Station {
