@@ -760,3 +760,55 @@ test "other columns are all named, last and in order, and change nothing else" (
     expect run_command("- -t 60", input: input + "short").stderr.lines().size == 1
   })
 }
+
+test "ditto marks don't swallow a station" with scenarios {
+  with_tool(() => {
+    last_column = """
+      station,service_seconds,visits_per_order,note
+      picking,8,3,measured in May
+      packing west,55,0.4,"
+      packing east,50,0.6,"
+      charger,300,0.02,
+
+      """
+    expect run_command("- --target 130", input: last_column)
+      == complaint(2, "line 3: a lone quote mark joins this line to the next")
+
+    middle_column = """
+      station,note,service_seconds,visits_per_order
+      picking,measured in May,8,3
+      charger,,300,0.02
+      packing east," ,50,0.6
+      packing west,",55,0.4
+
+      """
+    expect run_command("- --target 100", input: middle_column.replace("\n", "\r\n"))
+      == complaint(2, "line 4: a lone quote mark joins this line to the next")
+  })
+}
+
+test "a real note may have several lines, be a quote mark or begin with a comma" with scenarios {
+  with_tool(() => {
+    input = "station,service_seconds,visits_per_order,note\n"
+      + "picking,8,3,\"measured in May,\nand again in June\"\n"
+      + "Packing East,50,0.6,\"\"\"\"\n"
+      + "packing west,55,0.4,\", roughly\"\n"
+      + "charger,300,0.02,\n"
+    stdout = """
+      robots  orders/hour  wait/order (s)  robots in line
+           1       43.902           0.000           0.000
+           2       67.706          24.341           0.457
+           3       82.195          49.394           1.127
+           4       91.731          74.980           1.910
+           5       98.363         100.994           2.759
+
+      Target: 108.000 orders an hour. The busiest station, "Packing East", has a capacity of 120.000 orders an hour.
+
+      """
+    stderr = "fleet-sizer: no fleet up to 5 meets the target: the largest finishes "
+      + "98.363 orders an hour. Try a larger --max-fleet\n"
+      + "fleet-sizer: ignored columns: \"note\"\n"
+    expect run_command("- --target 90% --max-fleet 5", input: input)
+      == CommandResult { exit_code: 1, stdout, stderr }
+  })
+}
