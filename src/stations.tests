@@ -121,3 +121,54 @@ test "a drive has to be a number, and isn't work" {
   expect problem("{drive_header}a,0,1,60")
     == "no station has both a service time and visits above 0"
 }
+
+table Note     | cell: Str               | lines: Int {
+  blank        | ""                      | 1
+  plain        | "new"                   | 1
+  quote_mark   | `""""`                  | 1
+  after_comma  | `" , roughly"`          | 1
+  paragraphs   | "\" May,\n\n, June\n\"" | 4
+  ditto        | "\""                    | 1
+  padded_ditto | "\" \t\u{a0}"           | 1
+}
+
+fn is_ditto(note: Note) -> Bool { note is :ditto | :padded_ditto }
+
+type Notes = List<Note> where 1 <= it.size <= 6
+
+test "every row is a station whatever its note is, unless a ditto mark gets the list refused" (
+  notes: Notes,
+) {
+  place = each(0..=3)
+  var input = row_with(["station", "service_seconds", "visits_per_order"], place, "note")
+  for at, note in notes { input.add(row_with(["s{at}", "1", "1"], place, note.cell)) }
+  input = input.replace("\n", each("\n", "\r\n"))
+
+  first = notes.find_where(note => is_ditto(note)) else {
+    expect listed(input).map(station => station.name) == List.filled_by(notes.size, at => "s{at}")
+    return
+  }
+
+  expect problem(input) != "accepted"
+
+  // Any other quote mark may make the list invalid CSV, which has its own messages.
+  if notes[first + 1..].first_where(note => note.cell.has('"')) is some(:ditto) {
+    line = 2 + notes[..first].sum(note => note.lines)
+    expect problem(input) == "line {line}: a lone quote mark joins this line to the next"
+  }
+}
+
+fn row_with(take cells: List<Text>, place: Int, note: Str) -> Text {
+  cells.insert(place, note)
+  "{cells.join(",")}\n"
+}
+
+test "a lone quote mark is refused in any cell, before anything else in its row" {
+  lone = "a lone quote mark joins this line to the next"
+  expect problem("station,service_seconds,visits_per_order,\"\na,1,1,\"\nb,1,1,")
+    == "line 1: {lone}"
+  expect problem("{header}a,1,1\n\",2,1\n\",3,1") == "line 3: {lone}"
+  expect problem("{header}a,1,\"\nb,\",1") == "line 2: {lone}"
+  expect problem("{header}\"two\nlines\",1,\"\n1\"") == "line 2: {lone}"
+  expect problem("{header}a,1,1\n,,\"\n\"") == "line 3: {lone}"
+}
