@@ -49,4 +49,6 @@
   quotes.
 - Ignored columns are named after any other message. That includes exit code 101, since part of a
   table may have been read, but not 2. Their names are escaped as a station's name is.
+- The rule on lone quote marks covers every cell, even in the header or a row that's otherwise blank.
+  A line break is LF or CR LF, and a CR alone counts as a space.
 - Two columns can't have the same name, and a row that isn't blank needs a cell for each column.

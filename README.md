@@ -45,6 +45,12 @@ shows. It changes neither the exit code nor standard output.
 fleet-sizer: ignored columns: "drive seconds", "Note"
 ```
 
+A quoted cell, such as a note, may run over several lines. But it's refused if its text, after any
+spaces, begins with a comma or a line break, since that's how CSV reads a lone `"` that was meant as
+a ditto mark. The rule only looks at how the cell begins. So a real note that begins that way is
+refused too, and a stray quote mark with text after it, as in `"same`, still hides the rows up to a
+later cell that ends with one.
+
 | Exit code | Meaning |
 |-|-|
 | 0 | A fleet is recommended. |

@@ -71,6 +71,7 @@ pub fn total_driving(stations: [Station]) -> Fraction {
 pub type Problem =
   | not_utf8
   | missing_column(column: Text)
+  | lone_quote(line: Size)
   | blank_name(line: Size)
   | repeated_name(line: Size, name: Text)
   | bad_number(line: Size, column: Text)
@@ -82,6 +83,7 @@ Problem is Shown {
     match self {
       :not_utf8 => "the list of stations isn't UTF-8"
       :missing_column(column) => "the header has no column named {column}"
+      :lone_quote(line) => "line {line}: a lone quote mark joins this line to the next"
       :blank_name(line) => "line {line}: the station has no name"
       :repeated_name(line, name) => "line {line}: \"{name}\" is listed twice"
       :bad_number(line, column) => "line {line}: {column} has to be a number such as 12 or 0.25"
@@ -120,10 +122,19 @@ pub fn parse(input: [u8]) -> Listing {
 // Returns false if only blank rows are left.
 fn next_filled_row(edit reader: csv.Reader) -> Bool {
   while reader.next() {
+    if reader.row.any(cell => starts_at_lone_quote(cell)) { fail Problem.lone_quote(reader.line) }
     if reader.row.any(cell => not cell.is_blank()) { return true }
   }
 
   false
+}
+
+// To CSV, a ditto mark opens a quoted cell, which takes in the rows up to the next one. Such a cell
+// begins with the comma or the line break that was meant to end it.
+fn starts_at_lone_quote(cell: Str) -> Bool {
+  (first_line, some(_)) = cell.cut('\n') else return false
+  text = unicode.trim(first_line)
+  text.is_empty() or text.starts_with(",")
 }
 
 fn read_header(edit reader: csv.Reader) -> List<Text> {
