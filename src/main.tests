@@ -812,3 +812,34 @@ test "a real note may have several lines, be a quote mark or begin with a comma"
       == CommandResult { exit_code: 1, stdout, stderr }
   })
 }
+
+test "zero-width spaces don't hide a column, or make a name" with scenarios {
+  with_tool(() => {
+    input = "station,service_seconds,visits_per_order,drive_seconds\u{200b}, \u{2060}benches\n"
+      + "storage,0,2,105\u{feff},\u{200b}\n\u{200b}\npacking\u{2060} ,120,1,30,4\nlabel,10,1,,\n"
+    stdout = """
+      robots  orders/hour  wait/order (s)  robots in line
+           1        9.729           0.000           0.000
+           2       19.445           0.270           0.001
+           3       29.145           0.554           0.004
+           4       38.829           0.854           0.009
+           5       48.452           1.501           0.020
+           6       57.927           2.882           0.046
+           7       67.136           5.357           0.099
+           8       75.938           9.253           0.195
+           9       84.182          14.876           0.347
+          10       91.714          22.522           0.573
+          11       98.391          32.473           0.887
+          12      104.102          44.975           1.300
+          13      108.785          60.204           1.819
+
+      Target: 108.000 orders an hour. The busiest station, "packing", has a capacity of 120.000 orders an hour.
+      Recommended fleet: 13 robots, for 108.785 orders an hour.
+      Robots on average: 7.252 driving, 3.928 being served, 1.819 in line.
+
+      """
+    expect run_command("- --target 90% --max-fleet 13", input: input) == CommandResult { stdout }
+    expect run_command("- --target 100", input: "{header}picking,8,3\n\u{200b},50,0.6\n")
+      == complaint(2, "line 3: the station has no name")
+  })
+}
