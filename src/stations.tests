@@ -172,3 +172,43 @@ test "a lone quote mark is refused in any cell, before anything else in its row"
   expect problem("{header}\"two\nlines\",1,\"\n1\"") == "line 2: {lone}"
   expect problem("{header}a,1,1\n,,\"\n\"") == "line 3: {lone}"
 }
+
+table Space       | text: Str {
+  plain           | " "
+  tab             | "\t"
+  no_break        | "\u{a0}"
+  zero_width      | "\u{200b}"
+  word_joiner     | "\u{2060}"
+  byte_order_mark | "\u{feff}"
+}
+
+type Spaces = List<Space> where it.size <= 3
+
+test "spaces around every cell change nothing that's read or refused" (
+  before: Spaces,
+  after: Spaces,
+) {
+  (left, right) =
+    (before.map(space => space.text).join(""), after.map(space => space.text).join(""))
+  rows = [
+    ",,",
+    "station,service_seconds,visits_per_order,drive_seconds,benches,Note,,",
+    "storage,0,2,105,,new,,",
+    "",
+    "packing east,120,1,,4,,,",
+  ]
+  last_row = each("", "label,10,1,,,,,", ",10,1,,,,,", "storage,1,1,,,,,", "label,,1,,,,,")
+  plain = "{rows.join("\n")}\n{last_row}"
+  padded = left + plain.replace(",", "{right},{left}").replace("\n", "{right}\n{left}") + right
+  expect problem(padded) == problem(plain)
+  if problem(plain) == "accepted" { expect parse(padded) == parse(plain) }
+
+  expect problem("{header}a,1,\"{left}{right}{each("", ",")}\nb,1,\"")
+    == "line 2: a lone quote mark joins this line to the next"
+}
+
+// The joiners U+200C and U+200D are part of the spelling in some languages.
+test "a name keeps its joiners, and any space inside it" {
+  name = each("\u{200c}", "pack\u{200d}", "\u{200c}pack", "pack\u{200b}east")
+  expect listed("{header}{name},1,1\n\u{200c},\u{200d}")[0].name == name
+}
