@@ -45,8 +45,8 @@
   `drive_seconds` are checked on every row, even one whose station isn't working.
 - A station's name can't be blank or repeated.
 - The CSV's columns may be in any order and any case. Other columns, blank rows and spaces around a
-  cell's text are ignored, including no-break ones. A quoted cell can't have spaces outside its
-  quotes.
+  cell's text are ignored, including no-break ones and the zero-width U+200B, U+2060 and U+FEFF. A
+  quoted cell can't have spaces outside its quotes.
 - Ignored columns are named after any other message. That includes exit code 101, since part of a
   table may have been read, but not 2. Their names are escaped as a station's name is.
 - The rule on lone quote marks covers every cell, even in the header or a row that's otherwise blank.

@@ -133,7 +133,7 @@ fn next_filled_row(edit reader: csv.Reader) -> Bool {
 // begins with the comma or the line break that was meant to end it.
 fn starts_at_lone_quote(cell: Str) -> Bool {
   (first_line, some(_)) = cell.cut('\n') else return false
-  text = unicode.trim(first_line)
+  text = trim(first_line)
   text.is_empty() or text.starts_with(",")
 }
 
@@ -143,7 +143,7 @@ fn read_header(edit reader: csv.Reader) -> List<Text> {
   }
 
   if not next_filled_row(edit reader) { fail Problem.missing_column(columns[0]) }
-  header = reader.row.map(name => unicode.trim(name).lower_ascii())
+  header = reader.row.map(name => trim(name).lower_ascii())
   named = header.filter(name => not name.is_empty())
   if Set.of(named).size < named.size {
     fail csv.ParseError { line: reader.line, kind: :duplicate_column }
@@ -158,7 +158,7 @@ fn read_header(edit reader: csv.Reader) -> List<Text> {
 
 // Returns the name in a cell of the header, unless it's blank or its column is read.
 fn ignored_name(cell: Str) -> Text? {
-  name = unicode.trim(cell)
+  name = trim(cell)
   column = name.lower_ascii()
   if name.is_empty() or columns.has(column) or floor_columns.has(column) { return none }
   name
@@ -209,5 +209,10 @@ fn read_cell(reader: csv.Reader, header: [Text], column: Str) -> Text {
   require header.has(column), reader.row.size == header.size
 
   at = header.find(column) else panic("the header has every column")
-  unicode.trim(reader.row[at])
+  trim(reader.row[at])
+}
+
+// Pasted text may have zero-width spaces, which `unicode.trim` would keep.
+fn trim(text: Str) -> Str {
+  unicode.trim_where(text, char => char.is_space() or char is '\u{200b}' | '\u{2060}' | '\u{feff}')
 }
