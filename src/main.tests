@@ -843,3 +843,19 @@ test "zero-width spaces don't hide a column, or make a name" with scenarios {
       == complaint(2, "line 3: the station has no name")
   })
 }
+
+test "a station isn't counted twice in another case" with scenarios {
+  with_tool(() => {
+    input = """
+      station,service_seconds,visits_per_order
+      picking,8,3
+      packing east,50,0.6
+      packing west,55,0.4
+      charger,300,0.02
+      Packing East,50,0.6
+
+      """
+    expect run_command("- --target 100", input: input)
+      == complaint(2, "line 6: \"Packing East\" is listed twice")
+  })
+}
