@@ -96,7 +96,17 @@ Problem is Shown {
 const columns: List<Text> = ["station", "service_seconds", "visits_per_order"]
 const floor_columns: List<Text> = ["drive_seconds", "benches"]
 
+spec fn has_distinct_names(stations: [Station]) -> Bool {
+  every later in 0..stations.size {
+    every earlier in 0..later {
+      stations[earlier].name.lower_ascii() != stations[later].name.lower_ascii()
+    }
+  }
+}
+
 pub fn parse(input: [u8]) -> Listing {
+  claim if succeeds { has_distinct_names(result.stations) }
+
   text = input.utf8() else fail Problem.not_utf8
 
   // A `named_reader` would refuse a blank row that's too short, or take one for the header.

@@ -212,3 +212,28 @@ test "a name keeps its joiners, and any space inside it" {
   name = each("\u{200c}", "pack\u{200d}", "\u{200c}pack", "pack\u{200b}east")
   expect listed("{header}{name},1,1\n\u{200c},\u{200d}")[0].name == name
 }
+
+// Spellings have the same `station` if they differ only in the case of A to Z.
+table Spelling  | name: Str | station: Int {
+  lower         | "a-z süd" | 1
+  upper         | "A-Z SüD" | 1
+  mixed         | "a-Z Süd" | 1
+  upper_umlaut  | "A-Z SÜD" | 2
+  bracket       | "bay ["   | 3
+  upper_bracket | "BAY ["   | 3
+  brace         | "bay \{"  | 4
+}
+
+type Spellings = List<Spelling> where 1 <= it.size <= 4
+
+test "the first repeat of a name is refused, and other names are kept as typed" (rows: Spellings) {
+  input = header + rows.map(row => "{row.name},1,1\n").join("")
+  for at, row in rows {
+    if rows[..at].any(earlier => earlier.station == row.station) {
+      expect problem(input) == "line {at + 2}: \"{row.name}\" is listed twice"
+      return
+    }
+  }
+
+  expect listed(input).map(station => station.name) == rows.map(row => "{row.name}")
+}
