@@ -43,7 +43,8 @@
 - A service time or a number of visits may be 0, but some station needs both above 0.
 - `benches` is written as any other number is, and has to be whole, from 1 to 1000. It and
   `drive_seconds` are checked on every row, even one whose station isn't working.
-- A station's name can't be blank or repeated.
+- A station's name can't be blank or repeated. Names that differ only in the case of A to Z are the
+  same name, and the later one is refused. Names are printed as typed.
 - The CSV's columns may be in any order and any case. Other columns, blank rows and spaces around a
   cell's text are ignored, including no-break ones and the zero-width U+200B, U+2060 and U+FEFF. A
   quoted cell can't have spaces outside its quotes.

@@ -116,9 +116,13 @@ pub fn parse(input: [u8]) -> Listing {
 
   var stations = List<Station>(), names = Set<Text>()
   while next_filled_row(edit reader) {
+    invariant has_distinct_names(stations)
+    invariant every station in stations { names.has(station.name.lower_ascii()) }
+
     station = read_station(reader, header)
-    if names.has(station.name) { fail Problem.repeated_name(reader.line, station.name) }
-    names.add(station.name)
+    name = station.name.lower_ascii()
+    if names.has(name) { fail Problem.repeated_name(reader.line, station.name) }
+    names.add(name)
     stations.push(station)
   }
 
