@@ -45,3 +45,10 @@ expect_text err 'no such file or folder'
 
 expect_exit 0 "$PROGRAM" --help
 expect_text out usage
+
+# bash limits the file to 1,024 bytes, which cuts the Target line that follows the table.
+printf '%s\n' station,service_seconds,visits_per_order,drive_seconds,benches \
+  storage,0,2,105, packing,120,1,30,4 label,10,1,, > floor
+expect_exit 101 bash -c 'ulimit -f 1; "$PROGRAM" floor --target 99.9% --max-fleet 18'
+expect_text out 'Target: 119.880 orders an hour. The'
+expect_text err 'output was lost'
