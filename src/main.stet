@@ -40,6 +40,11 @@ fn main() -> u8 {
   // number in `big` and of the list of stations.
   claim never panics except [softfloat.add_exponents, softfloat.exponent_gap, "deep recursion"]
 
+  // Lost output outranks every verdict. Any other way to print would leave it to the runtime, which
+  // only reports it in place of exit code 0, and ends the program at once if a pipe is closed.
+  claim never uses Stdout except [io.write_stdout, cli.read, cli.report]
+  claim (result == 101) == (io.write_stdout failed _)
+
   // Both verdicts are about the target as it was typed, with nothing rounded on the way.
   claim before sizing.goal(_, asked) {
     any cli.read<Options>(_, _, _, _, _) returned typed { Target.parse(typed.target) == asked }
