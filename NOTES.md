@@ -22,6 +22,7 @@
 8. On the same floor, a larger share never gets a smaller fleet.
 9. I never get a table or a refusal for capacity without being told of every named column that was
    ignored.
+10. If any of standard output can't be written, the exit code is 101, whatever the verdict.
 
 ## Other rules
 - The target is never rounded, and nor are the stations' numbers before they're multiplied. So 45
@@ -53,3 +54,5 @@
 - The rule on lone quote marks covers every cell, even in the header or a row that's otherwise blank.
   A line break is LF or CR LF, and a CR alone counts as a space.
 - Two columns can't have the same name, and a row that isn't blank needs a cell for each column.
+- A reader that stops early, as `| head` does, counts as lost output. So it gets a message and exit
+  code 101, and not the quiet 141 of most tools. The message replaces the one for exit code 1.

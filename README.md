@@ -57,7 +57,8 @@ later cell that ends with one.
 | 1 | No fleet up to `--max-fleet` meets the target. The table is still printed. |
 | 2 | The options or the list of stations can't be used. |
 | 3 | No fleet of any size could meet the target, and the message names the busiest station. |
-| 101, 102 | Output was lost, or memory ran out. |
+| 101 | Some output couldn't be written, whatever the verdict. That includes a closed pipe. |
+| 102 | Memory ran out. |
 
 ## A share of the capacity
 To compare layouts, give `--target` a share, such as `90%` or `87.5%`. It stands for that many

@@ -14,7 +14,9 @@ const program_name = "fleet-sizer"
 const exit_fleet_too_small: u8 = 1
 const exit_bad_input: u8 = 2
 const exit_out_of_reach: u8 = 3
-const exit_output_lost: u8 = 101  // The runtime uses the same code for a print that's lost.
+const exit_output_lost: u8 = 101
+
+const table_bytes_per_write = 65_536
 
 // Finds how many warehouse robots are worth buying.
 data Options {
@@ -58,7 +60,10 @@ fn main() -> u8 {
 
   claim before sizing.smallest_fleet(_, judged) { sizing.check_capacity(target: judged) returned _ }
 
-  options = cli.read<Options>(program_name) catch e { return cli.report(e) }
+  options = cli.read<Options>(program_name, prints_help: false) catch e {
+    return if e.reason is :help { print_help(e.help) } else { cli.report(e) }
+  }
+
   target = Target.parse(options.target) else return cli.report(
     cli.invalid(
       program_name,
@@ -87,20 +92,49 @@ fn answer(listing: Listing, target: Target, max_fleet: Fleet) -> u8 {
 
   drive = stations.total_driving(warehouse)
   totals = Totals(warehouse.map(station => station.load()), drive, max_fleet)
-  io.with_stdout(add => report.each_table_line(totals, line => add("{line}\n"))) catch e {
+  print_table(totals) catch e {
     return complain(exit_output_lost, "the table is incomplete: {e}")
   }
 
+  var ending = ""
   if goal.share_of is some(busiest) {
     // The station's name is escaped, as it is in a complaint.
-    Console.print("\n{system.unquoted_line(report.share(goal.orders_per_hour, busiest))}")
+    ending.add("{system.unquoted_line(report.share(goal.orders_per_hour, busiest))}\n")
   }
 
-  fleet = sizing.smallest_fleet(totals, goal.orders_per_hour)
-    else return complain(exit_fleet_too_small, report.shortfall(totals))
+  recommended = sizing.smallest_fleet(totals, goal.orders_per_hour)
+  if recommended is some(fleet) {
+    ending.add("{report.recommendation(totals, fleet)}\n")
+    if listing.has_floor_columns { ending.add("{report.whereabouts(totals, fleet)}\n") }
+  }
 
-  if goal.share_of is none { Console.print("") }
-  Console.print(report.recommendation(totals, fleet))
-  if listing.has_floor_columns { Console.print(report.whereabouts(totals, fleet)) }
+  if not ending.is_empty() {
+    io.write_stdout("\n{ending}") catch e { return output_lost(e) }
+  }
+
+  if recommended is none {
+    return complain(exit_fleet_too_small, report.shortfall(totals))
+  }
+
   0
 }
+
+fn print_table(totals: Totals) {
+  var pending = ""
+  report.each_table_line(totals, line => {
+    pending.add("{line}\n")
+    if pending.size >= table_bytes_per_write {
+      io.write_stdout(pending)
+      pending.clear()
+    }
+  })
+
+  io.write_stdout(pending)
+}
+
+fn print_help(lines: [LogLine]) -> u8 {
+  io.write_stdout(lines.map(line => "{line}\n").join("")) catch e { return output_lost(e) }
+  0
+}
+
+fn output_lost(cause: io.Error) -> u8 { complain(exit_output_lost, "output was lost: {cause}") }
