@@ -47,6 +47,12 @@ fn main() -> u8 {
   claim never uses Stdout except [io.write_stdout, cli.read, cli.report]
   claim (result == 101) == (io.write_stdout failed _)
 
+  // No way out, once the list has been read, skips the line on ignored columns.
+  claim after stations.parse(_) returned listing {
+    listing.ignored_columns.is_empty()
+      or complain(message: report.ignored_columns(listing.ignored_columns)) called
+  }
+
   // Both verdicts are about the target as it was typed, with nothing rounded on the way.
   claim before sizing.goal(_, asked) {
     any cli.read<Options>(_, _, _, _, _) returned typed { Target.parse(typed.target) == asked }
