@@ -1,9 +1,7 @@
 # Notes
 
 ## Open questions about the spec
-- Should `100%` get a table on a floor that can only approach its capacity? Shares "run up to the
-  whole of it", but no fleet gets there if a second station has work or an order has driving. Rule 1
-  is kept, so `100%` is then refused just as the same number of orders an hour is.
+None.
 
 ## Rules that must always hold
 1. A target is refused for capacity exactly when no fleet of any size could meet it with no
@@ -51,8 +49,8 @@
   quoted cell can't have spaces outside its quotes.
 - Ignored columns are named after any other message. That includes exit code 101, since part of a
   table may have been read, but not 2. Their names are escaped as a station's name is.
-- The rule on lone quote marks covers every cell, even in the header or a row that's otherwise blank.
-  A line break is LF or CR LF, and a CR alone counts as a space.
+- The rule on lone quote marks covers every cell, even in the header or a row that's otherwise
+  blank. A line break is LF or CR LF, and a CR alone counts as a space.
 - Two columns can't have the same name, and a row that isn't blank needs a cell for each column.
 - A reader that stops early, as `| head` does, counts as lost output. So it gets a message and exit
   code 101, and not the quiet 141 of most tools. The message replaces the one for exit code 1.

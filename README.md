@@ -148,8 +148,16 @@ takes a step for each of them, and 32 bytes for each while it's being added. A h
 ten benches each, with driving and 100,000 robots, took a second.
 
 ## What's proved
-The proofs start from the stations as they were read, and stop before anything is printed. Reading
-the list, passing it from one step to the next and printing the answers are only tested.
+Most proofs start from the stations as they were read, and stop before anything is printed. Apart
+from the first three points below, reading the list, passing it from one step to the next and
+printing the answers are only tested.
+
+**The list and the output**
+- No two stations that were read have the same name, even ignoring the case of A to Z.
+- If a list is accepted and ignored columns were found in it, the line on them is always issued,
+  whatever the verdict. Finding them, the line's words and its coming last are only tested.
+- The command returns 101 exactly when a write of its answer has failed, and the answer is printed
+  in no other way. That `--help` is written the same way is only tested.
 
 **Rounding**
 - A decimal is read as its exact value, and no other text is taken for a number.
@@ -211,10 +219,14 @@ figure.
 
 ## What's only tested
 - Reading the options and the CSV, that main passes the stations, their driving and `--max-fleet` to
-  the proved functions, and that it reports their answers.
-- All that's printed, and the exit codes. The built program's table is compared with mean value
-  analysis in 60-digit decimals, and with the formula for equal stations at 200,000 robots. With
-  driving and benches, it's compared with mean value analysis in exact fractions, for shares too.
+  the proved functions, and that it reports their answers. Generated lists try other columns, notes
+  and ditto marks, spaces around cells, and names in different cases.
+- That the system's refusal of a write is noticed. test/lost_output.py cuts off a short answer at
+  every byte and a long one at some, and closes the pipe.
+- All that's printed, and the other exit codes. The built program's table is compared with mean
+  value analysis in 60-digit decimals, and with the formula for equal stations at 200,000 robots.
+  With driving and benches, it's compared with mean value analysis in exact fractions, for shares
+  too.
 - That a throughput or a capacity is rounded down wherever it's printed.
 - That the first of equally busy stations is the one named, and that its name can't control the
   terminal.

@@ -1,4 +1,6 @@
 # Reviews
+The bug below and items 1, 6, 7 and 9 have since been fixed. The owner decided that items 2, 3, 4, 5
+and 8 stay as they are.
 
 ## 2027-01-08, after shares were added (764b64e)
 **No bug was found.** These were tried on the built program:
