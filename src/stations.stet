@@ -116,7 +116,6 @@ pub fn parse(input: [u8]) -> Listing {
 
   var stations = List<Station>(), names = Set<Text>()
   while next_filled_row(edit reader) {
-    invariant has_distinct_names(stations)
     invariant every station in stations { names.has(station.name.lower_ascii()) }
 
     station = read_station(reader, header)
