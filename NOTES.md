@@ -5,7 +5,9 @@ None.
 
 ## Rules that must always hold
 1. A target is refused for capacity exactly when no fleet of any size could meet it with no
-   rounding, with driving and benches too, and the station with the lowest capacity is named.
+   rounding, whatever `--max-fleet` is, and the first station with the lowest capacity is named. So
+   a target at the capacity is refused if a second station has any work or an order has any driving,
+   however little. A drive to a station with no visits isn't any.
 2. For any other target, I'm told to buy the smallest fleet, up to `--max-fleet`, whose computed
    throughput meets the target as I typed it: never one that falls short, and never a robot more.
    A share stands for exactly that many hundredths of the busiest station's capacity.
@@ -19,24 +21,25 @@ None.
    fleet apart from rounding. None is in line while a bench at its station is free.
 8. On the same floor, a larger share never gets a smaller fleet.
 9. I never get a table or a refusal for capacity without being told of every named column that was
-   ignored.
-10. If any of standard output can't be written, the exit code is 101, whatever the verdict.
+   ignored. That line follows any other message, even the one for lost output, since part of a table
+   may have been read. It doesn't go with exit code 2.
+10. If any of standard output can't be written, the exit code is 101, whatever the verdict, and the
+    message on that replaces the one for exit code 1. A reader that stops early, as `| head` does,
+    counts too, so it doesn't get the quiet 141 of most tools.
 
 ## Other rules
 - The target is never rounded, and nor are the stations' numbers before they're multiplied. So 45
   seconds and 0.666666666666667 visits don't allow 120 orders an hour.
 - The line that restates a share is rounded down, but the fleet has to meet the unrounded target. So
   a row may show the same figure as that line and still fall short.
-- A target at the capacity is refused whatever `--max-fleet` is, if a second station has any work
-  or an order has any driving, however little. A drive to a station with no visits isn't any. Only
-  that refusal says that a fleet can approach the capacity but never reach it.
+- Only the refusal of a target that's exactly at the capacity says that a fleet can approach it but
+  never reach it.
 - The line on where the robots are depends only on the header, so it's printed even if every cell in
-  the new columns is blank. Its figures are rounded down, so their sum may be up to 0.002 short
-  of the fleet.
+  `drive_seconds` and `benches` is blank. Its figures are rounded down, so their sum may be up to
+  0.002 short of the fleet.
 - The table shows the computed throughput, so a large fleet's row may show a capacity that's refused
   as a target.
 - A float holds about 19 digits, so any digits that a figure has beyond those mean nothing.
-- Of equally busy stations, the first in the list is named.
 - A number is digits with an optional decimal point, of any length, with no sign or exponent. The
   target has to be above 0, and a share is such a number followed directly by one `%`.
 - A service time or a number of visits may be 0, but some station needs both above 0.
@@ -47,10 +50,7 @@ None.
 - The CSV's columns may be in any order and any case. Other columns, blank rows and spaces around a
   cell's text are ignored, including no-break ones and the zero-width U+200B, U+2060 and U+FEFF. A
   quoted cell can't have spaces outside its quotes.
-- Ignored columns are named after any other message. That includes exit code 101, since part of a
-  table may have been read, but not 2. Their names are escaped as a station's name is.
+- The names of ignored columns are escaped as a station's name is.
 - The rule on lone quote marks covers every cell, even in the header or a row that's otherwise
   blank. A line break is LF or CR LF, and a CR alone counts as a space.
 - Two columns can't have the same name, and a row that isn't blank needs a cell for each column.
-- A reader that stops early, as `| head` does, counts as lost output. So it gets a message and exit
-  code 101, and not the quiet 141 of most tools. The message replaces the one for exit code 1.
