@@ -859,3 +859,145 @@ test "a station isn't counted twice in another case" with scenarios {
       == complaint(2, "line 6: \"Packing East\" is listed twice")
   })
 }
+
+test "a list in a file gets a row for each of 50 fleets" with scenarios {
+  with_tool(() => {
+    scenarios.write_file(
+      "warehouse.csv",
+      "{header}picking,8,3\npacking east,50,0.6\npacking west,55,0.4\ncharger,300,0.02\n",
+    )
+    stdout = """
+      robots  orders/hour  wait/order (s)  robots in line
+           1       43.902           0.000           0.000
+           2       67.706          24.341           0.457
+           3       82.195          49.394           1.127
+           4       91.731          74.980           1.910
+           5       98.363         100.994           2.759
+           6      103.164         127.373           3.650
+           7      106.744         154.077           4.568
+           8      109.472         181.078           5.506
+           9      111.587         208.356           6.458
+          10      113.245         235.892           7.420
+          11      114.559         263.670           8.390
+          12      115.608         291.676           9.366
+          13      116.448         319.893          10.347
+          14      117.125         348.307          11.332
+          15      117.672         376.901          12.319
+          16      118.114         405.662          13.309
+          17      118.472         434.575          14.301
+          18      118.763         463.624          15.294
+          19      118.998         492.796          16.289
+          20      119.189         522.079          17.285
+          21      119.344         551.460          18.281
+          22      119.470         580.927          19.278
+          23      119.571         610.470          20.276
+          24      119.654         640.079          21.274
+          25      119.721         669.747          22.273
+          26      119.775         699.464          23.271
+          27      119.818         729.225          24.270
+          28      119.853         759.023          25.269
+          29      119.882         788.853          26.269
+          30      119.905         818.710          27.268
+          31      119.923         848.590          28.268
+          32      119.938         878.490          29.268
+          33      119.950         908.406          30.267
+          34      119.960         938.336          31.267
+          35      119.968         968.278          32.267
+          36      119.974         998.229          33.267
+          37      119.979        1028.189          34.267
+          38      119.983        1058.156          35.267
+          39      119.986        1088.128          36.266
+          40      119.989        1118.105          37.266
+          41      119.991        1148.086          38.266
+          42      119.993        1178.071          39.266
+          43      119.994        1208.058          40.266
+          44      119.995        1238.048          41.266
+          45      119.996        1268.039          42.266
+          46      119.997        1298.032          43.266
+          47      119.997        1328.026          44.266
+          48      119.998        1358.021          45.266
+          49      119.998        1388.017          46.266
+          50      119.998        1418.014          47.266
+
+      Recommended fleet: 12 robots, for 115.608 orders an hour.
+
+      """
+    expect run_command("warehouse.csv -t 115") == CommandResult { stdout }
+  })
+}
+
+test "a row of only joiners is blank, though a joiner can be a name" with scenarios {
+  with_tool(() => {
+    input = "\u{feff},,\r\nVisits_per_order,BENCHES, Station ,service_seconds\r\n"
+      + " .5 ,2.0,\"pack, east\",47\r\n\r\n\u{200c},\u{200d}\r\n1,,\u{200c},11\r\n,,,\r\n"
+    stdout = """
+      robots  orders/hour  wait/order (s)  robots in line
+           1      104.347           0.000           0.000
+           2      189.437           3.507           0.184
+           3      225.724          13.345           0.836
+           4      245.803          24.083           1.644
+
+      Target: 168.510 orders an hour. The busiest station, "pack, east", has a capacity of 306.382 orders an hour.
+      Recommended fleet: 2 robots, for 189.437 orders an hour.
+      Robots on average: 0.000 driving, 1.815 being served, 0.184 in line.
+
+      """
+    expect run_command("- -t 55% -n 4", input: input) == CommandResult { stdout }
+  })
+}
+
+test "a share's line is escaped, under a table with a widened column" with scenarios {
+  with_tool(() => {
+    input = "{header}scan\u{1b}[2J,0.00007,1\ngate,0.00002,1\n"
+    stdout = """
+      robots   orders/hour  wait/order (s)  robots in line
+           1  40000000.000           0.000           0.000
+           2  48358208.955           0.000           0.791
+           3  50566037.735           0.000           1.735
+
+      Target: 46285714.285 orders an hour. The busiest station, "scan\\x1b[2J", has a capacity of 51428571.428 orders an hour.
+      Recommended fleet: 2 robots, for 48358208.955 orders an hour.
+
+      """
+    expect run_command("- --target=90% --max-fleet=3", input: input) == CommandResult { stdout }
+  })
+}
+
+test "the first missing column is named, and the ignored ones aren't" with scenarios {
+  with_tool(() => {
+    expect run_command("- -t 50", input: "visits,station,service seconds\n3,picking,8\n")
+      == complaint(2, "the header has no column named service_seconds")
+  })
+}
+
+test "even an ignored column can't be repeated" with scenarios {
+  with_tool(() => {
+    input = "station,service_seconds,visits_per_order,Note, note\npicking,8,3,a,b\n"
+    expect run_command("- -t 50", input: input)
+      == complaint(2, "two columns have the same name, on line 1")
+  })
+}
+
+test "a decimal comma makes a cell too many" with scenarios {
+  with_tool(() => {
+    expect run_command("- -t 50", input: "{header}picking,8,3\npacking,50,0,6\n")
+      == complaint(2, "a row has a different number of cells than the header, on line 3")
+  })
+}
+
+test "a bad drive is reported before bad benches, whatever the columns' order" with scenarios {
+  with_tool(() => {
+    input = "benches,drive_seconds,{header}2,30,picking,8,3\n0,far,closed,0,0\n"
+    expect run_command("- -t 50", input: input)
+      == complaint(2, "line 3: drive_seconds has to be a number such as 12 or 0.25")
+  })
+}
+
+test "a list with driving and no work exits with 2" with scenarios {
+  with_tool(() => {
+    input =
+      "station,service_seconds,visits_per_order,drive_seconds\nstorage,0,2,105\nclosed,900,0,\n"
+    expect run_command("- -t 50", input: input)
+      == complaint(2, "no station has both a service time and visits above 0")
+  })
+}
