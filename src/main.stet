@@ -3,10 +3,11 @@ import cli
 import io
 import system
 import ./buzen { Fleet, Totals }
+import ./listing { Listing }
 import ./report
 import ./sizing
 import ./softfloat
-import ./stations { Listing }
+import ./stations
 import ./target { Target }
 
 const program_name = "fleet-sizer"
@@ -48,7 +49,7 @@ fn main() -> u8 {
   claim (result == 101) == (io.write_stdout failed _)
 
   // No way out, once the list has been read, skips the line on ignored columns.
-  claim after stations.parse(_) returned listing {
+  claim after Listing.parse(_) returned listing {
     listing.ignored_columns.is_empty()
       or complain(message: report.ignored_columns(listing.ignored_columns)) called
   }
@@ -77,7 +78,7 @@ fn main() -> u8 {
     )
   )
 
-  listing = stations.parse(io.reader_or_stdin(options.file.path()).read_all()) catch e {
+  listing = Listing.parse(io.reader_or_stdin(options.file.path()).read_all()) catch e {
     return complain(exit_bad_input, "{e}")
   }
 
