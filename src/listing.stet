@@ -9,13 +9,22 @@ import ./stations { Station, Stations }
 // `ignored_columns` is the names of the columns that aren't read, in the header's order.
 pub data Listing { stations: Stations, has_floor_columns: Bool, ignored_columns: List<Text> }
 
+// The columns that are read, under the names that the header gives them.
+pub table Column   | is_required: Bool {
+  station          | true
+  service_seconds  | true
+  visits_per_order | true
+  drive_seconds    | false
+  benches          | false
+}
+
 pub type Problem =
   | not_utf8
-  | missing_column(column: Text)
+  | missing_column(column: Column)
   | lone_quote(line: Size)
   | blank_name(line: Size)
   | repeated_name(line: Size, name: Text)
-  | bad_number(line: Size, column: Text)
+  | bad_number(line: Size, column: Column)
   | bad_benches(line: Size)
   | no_work
 
@@ -23,19 +32,17 @@ Problem is Shown {
   fn text(self) -> Text {
     match self {
       :not_utf8 => "the list of stations isn't UTF-8"
-      :missing_column(column) => "the header has no column named {column}"
+      :missing_column(column) => "the header has no column named {column.name}"
       :lone_quote(line) => "line {line}: a lone quote mark joins this line to the next"
       :blank_name(line) => "line {line}: the station has no name"
       :repeated_name(line, name) => "line {line}: \"{name}\" is listed twice"
-      :bad_number(line, column) => "line {line}: {column} has to be a number such as 12 or 0.25"
+      :bad_number(line, column) =>
+        "line {line}: {column.name} has to be a number such as 12 or 0.25"
       :bad_benches(line) => "line {line}: benches has to be a whole number from 1 to 1000"
       :no_work => "no station has both a service time and visits above 0"
     }
   }
 }
-
-const columns: List<Text> = ["station", "service_seconds", "visits_per_order"]
-const floor_columns: List<Text> = ["drive_seconds", "benches"]
 
 spec fn has_distinct_names(stations: [Station]) -> Bool {
   every later in 0..stations.size {
@@ -52,24 +59,25 @@ pub fn Listing.parse(input: [u8]) -> Listing {
 
   // A `named_reader` would refuse a blank row that's too short, or take one for the header.
   var reader = csv.reader(text, ',')
-  header = read_header(edit reader)
-  ignored_columns = reader.row.filter_map(cell => ignored_name(cell))
+  if not next_filled_row(edit reader) { fail Problem.missing_column(:station) }
+  header = Header.parse(reader.row, reader.line)
 
   var stations = List<Station>(), names = Set<Text>()
   while next_filled_row(edit reader) {
     invariant every station in stations { names.has(station.name.lower_ascii()) }
 
-    station = read_station(reader, header)
+    row = Row(header, reader.row, reader.line)
+    station = row.station()
     name = station.name.lower_ascii()
-    if names.has(name) { fail Problem.repeated_name(reader.line, station.name) }
+    if names.has(name) { fail Problem.repeated_name(row.line, station.name) }
     names.add(name)
     stations.push(station)
   }
 
   Listing {
     stations: Stations.of(stations) else fail Problem.no_work,
-    has_floor_columns: floor_columns.any(column => header.has(column)),
-    ignored_columns,
+    has_floor_columns: header.has(:drive_seconds) or header.has(:benches),
+    ignored_columns: header.ignored_names,
   }
 }
 
@@ -77,7 +85,7 @@ pub fn Listing.parse(input: [u8]) -> Listing {
 fn next_filled_row(edit reader: csv.Reader) -> Bool {
   while reader.next() {
     if reader.row.any(cell => starts_at_lone_quote(cell)) { fail Problem.lone_quote(reader.line) }
-    if reader.row.any(cell => not cell.is_blank()) { return true }
+    if not is_blank_row(reader.row) { return true }
   }
 
   false
@@ -91,62 +99,70 @@ fn starts_at_lone_quote(cell: Str) -> Bool {
   text.is_empty() or text.starts_with(",")
 }
 
-fn read_header(edit reader: csv.Reader) -> List<Text> {
+// `columns` has an item for each cell of the header, which is none if that column isn't read.
+type Header { columns: List<Column?>, ignored_names: List<Text> }
+
+fn Header.parse(cells: [Text], line: Size) -> Header {
   claim if succeeds {
-    every column in columns { result.has(column) }
+    every column in Column.all {
+      if column.is_required { result.has(column) }
+    }
   }
 
-  if not next_filled_row(edit reader) { fail Problem.missing_column(columns[0]) }
-  header = reader.row.map(name => trim(name).lower_ascii())
-  named = header.filter(name => not name.is_empty())
-  if Set.of(named).size < named.size {
-    fail csv.ParseError { line: reader.line, kind: :duplicate_column }
+  var columns = List<Column?>(), ignored_names = List<Text>(), seen = Set<Text>()
+  for cell in cells {
+    typed = trim(cell)
+    name = typed.lower_ascii()
+    column = Column.from_name(name)
+    columns.push(column)
+    if name.is_empty() { continue }
+    if seen.has(name) { fail csv.ParseError { line, kind: :duplicate_column } }
+    seen.add(name)
+    if column is none { ignored_names.push(typed) }
   }
 
-  for column in columns {
-    if not header.has(column) { fail Problem.missing_column(column) }
+  for column in Column.all {
+    if column.is_required and not columns.has(column) { fail Problem.missing_column(column) }
   }
 
-  header
+  Header { columns, ignored_names }
 }
 
-// Returns the name in a cell of the header, unless it's blank or its column is read.
-fn ignored_name(cell: Str) -> Text? {
-  name = trim(cell)
-  column = name.lower_ascii()
-  if name.is_empty() or columns.has(column) or floor_columns.has(column) { return none }
-  name
+fn Header.has(self, column: Column) -> Bool { @columns.has(column) }
+
+// One station's cells, with the header's column for each.
+type Row { columns: [Column?], cells: [Text], line: Size }
+  claim @cells.size == @columns.size
+
+fn Row.new(header: Header, cells: [Text], line: Size) -> Row {
+  if cells.size != header.columns.size { fail csv.ParseError { line, kind: :wrong_cell_count } }
+  Row { columns: header.columns, cells, line }
 }
 
-fn read_station(reader: csv.Reader, header: [Text]) -> Station {
-  if reader.row.size != header.size {
-    fail csv.ParseError { line: reader.line, kind: :wrong_cell_count }
-  }
-
-  name = read_cell(reader, header, "station")
-  if name.is_empty() { fail Problem.blank_name(reader.line) }
+fn Row.station(self) -> Station {
+  name = @cell(:station)
+  if name.is_empty() { fail Problem.blank_name(@line) }
   Station {
     name,
-    service_seconds: read_number(reader, header, "service_seconds"),
-    visits_per_order: read_number(reader, header, "visits_per_order"),
-    drive_seconds: read_drive(reader, header),
-    benches: read_benches(reader, header),
+    service_seconds: @number(:service_seconds),
+    visits_per_order: @number(:visits_per_order),
+    drive_seconds: @drive_seconds(),
+    benches: @benches(),
   }
 }
 
-fn read_number(reader: csv.Reader, header: [Text], column: Str) -> Fraction {
-  cell = read_cell(reader, header, column)
-  Fraction.parse(cell) else fail Problem.bad_number(reader.line, column)
+fn Row.number(self, column: Column) -> Fraction {
+  Fraction.parse(@cell(column)) else fail Problem.bad_number(@line, column)
 }
 
-fn read_drive(reader: csv.Reader, header: [Text]) -> Fraction {
-  if not is_filled(reader, header, "drive_seconds") { return Fraction.whole(0) }
-  read_number(reader, header, "drive_seconds")
+fn Row.drive_seconds(self) -> Fraction {
+  if @cell(:drive_seconds).is_empty() { Fraction.whole(0) } else { @number(:drive_seconds) }
 }
 
-fn read_benches(reader: csv.Reader, header: [Text]) -> Benches {
-  if not is_filled(reader, header, "benches") { return 1 }
-  parse_benches(read_cell(reader, header, "benches")) else fail Problem.bad_benches(reader.line)
+fn Row.benches(self) -> Benches {
+  cell = @cell(:benches)
+  if cell.is_empty() { return 1 }
+  parse_benches(cell) else fail Problem.bad_benches(@line)
 }
 
 fn parse_benches(text: Str) -> Benches? {
@@ -154,19 +170,18 @@ fn parse_benches(text: Str) -> Benches? {
   Benches.of(try number.to_u64())
 }
 
-// Whether an optional column is there, and has something in this row.
-fn is_filled(reader: csv.Reader, header: [Text], column: Str) -> Bool {
-  header.has(column) and not read_cell(reader, header, column).is_empty()
+// An optional column that the header leaves out is blank in every row.
+fn Row.cell(self, column: Column) -> Str {
+  at = @columns.find(column) else return ""
+  trim(@cells[at])
 }
 
-fn read_cell(reader: csv.Reader, header: [Text], column: Str) -> Text {
-  require header.has(column), reader.row.size == header.size
+// A row that shows nothing is skipped. That takes in more than `trim` does, since `is_blank` also
+// counts the joiners U+200C and U+200D.
+fn is_blank_row(cells: [Text]) -> Bool { cells.all(cell => cell.is_blank()) }
 
-  at = header.find(column) else panic("the header has every column")
-  trim(reader.row[at])
-}
-
-// Pasted text may have zero-width spaces, which `unicode.trim` would keep.
+// Drops the spaces around a cell's text. Pasted text may have zero-width ones, which `unicode.trim`
+// would keep. The joiners stay, since they're part of a name's spelling in some languages.
 fn trim(text: Str) -> Str {
   unicode.trim_where(text, char => char.is_space() or char is '\u{200b}' | '\u{2060}' | '\u{feff}')
 }
