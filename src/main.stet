@@ -7,7 +7,6 @@ import ./listing { Listing }
 import ./report
 import ./sizing
 import ./softfloat
-import ./stations
 import ./target { Target }
 
 const program_name = "fleet-sizer"
@@ -68,7 +67,9 @@ fn main() -> u8 {
   claim before sizing.smallest_fleet(_, judged) { sizing.check_capacity(target: judged) returned _ }
 
   options = cli.read<Options>(program_name, prints_help: false) catch e {
-    return if e.reason is :help { print_help(e.help) } else { cli.report(e) }
+    if e.reason is not :help { return cli.report(e) }
+    print_help(e.help) catch lost { return complain_of_loss(lost) }
+    return 0
   }
 
   target = Target.parse(options.target) else return cli.report(
@@ -82,48 +83,26 @@ fn main() -> u8 {
     return complain(exit_bad_input, "{e}")
   }
 
-  exit_code = answer(listing, target, options.max_fleet)
+  exit_code = answer(listing, target, options.max_fleet) catch lost { complain_of_loss(lost) }
 
   // This comes last, so that it doesn't scroll away.
   if listing.ignored_columns.is_empty() { return exit_code }
   complain(exit_code, report.ignored_columns(listing.ignored_columns))
 }
 
-// Prints the table and the verdict, or the refusal, and returns the exit code.
+// Prints the table and the verdict, or the refusal, and returns the verdict's exit code.
 fn answer(listing: Listing, target: Target, max_fleet: Fleet) -> u8 {
-  warehouse = listing.stations
-  goal = sizing.goal(warehouse, target)
-  sizing.check_capacity(warehouse, goal.orders_per_hour) catch refusal {
+  goal = sizing.goal(listing.stations, target)
+  sizing.check_capacity(listing.stations, goal.orders_per_hour) catch refusal {
     return complain(exit_out_of_reach, report.out_of_reach(refusal))
   }
 
-  drive = stations.total_driving(warehouse)
-  totals = Totals(warehouse.map(station => station.load()), drive, max_fleet)
-  print_table(totals) catch e {
-    return complain(exit_output_lost, "the table is incomplete: {e}")
-  }
-
-  var ending = ""
-  if goal.share_of is some(busiest) {
-    // The station's name is escaped, as it is in a complaint.
-    ending.add("{system.unquoted_line(report.share(goal.orders_per_hour, busiest))}\n")
-  }
+  totals = sizing.totals_of(listing.stations, max_fleet)
+  print_table(totals)
 
   recommended = sizing.smallest_fleet(totals, goal.orders_per_hour)
-  if recommended is some(fleet) {
-    ending.add("{report.recommendation(totals, fleet)}\n")
-    if listing.has_floor_columns { ending.add("{report.whereabouts(totals, fleet)}\n") }
-  }
-
-  if not ending.is_empty() {
-    io.write_stdout("\n{ending}") catch e { return output_lost(e) }
-  }
-
-  if recommended is none {
-    return complain(exit_fleet_too_small, report.shortfall(totals))
-  }
-
-  0
+  print(:other, report.closing_lines(goal, totals, recommended, listing.has_floor_columns))
+  if recommended is none { complain(exit_fleet_too_small, report.shortfall(totals)) } else { 0 }
 }
 
 fn print_table(totals: Totals) {
@@ -131,17 +110,31 @@ fn print_table(totals: Totals) {
   report.each_table_line(totals, line => {
     pending.add("{line}\n")
     if pending.size >= table_bytes_per_write {
-      io.write_stdout(pending)
+      print(:table_rows, pending)
       pending.clear()
     }
   })
 
-  io.write_stdout(pending)
+  print(:table_rows, pending)
 }
 
-fn print_help(lines: [LogLine]) -> u8 {
-  io.write_stdout(lines.map(line => "{line}\n").join("")) catch e { return output_lost(e) }
-  0
+fn print_help(lines: [LogLine]) { print(:other, lines.map(line => "{line}\n").join("")) }
+
+// A table that's cut short could pass for a whole one with fewer fleets, so its loss has a message
+// of its own.
+table Output | if_lost: Str {
+  table_rows | "the table is incomplete"
+  other      | "output was lost"
 }
 
-fn output_lost(cause: io.Error) -> u8 { complain(exit_output_lost, "output was lost: {cause}") }
+type LostOutput { output: Output, cause: io.Error }
+
+// All of standard output is written here.
+fn print(output: Output, text: Str) {
+  if text.is_empty() { return }
+  io.write_stdout(text) catch cause { fail LostOutput { output, cause } }
+}
+
+fn complain_of_loss(lost: LostOutput) -> u8 {
+  complain(exit_output_lost, "{lost.output.if_lost}: {lost.cause}")
+}

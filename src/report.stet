@@ -1,7 +1,8 @@
 // The words and figures that the planner reads.
+import system
 import ./buzen { Fleet, Totals }
 import ./fraction { Fraction }
-import ./sizing { OutOfReach }
+import ./sizing { Goal, OutOfReach }
 import ./stations { Station }
 
 const printed_places = 3
@@ -29,16 +30,35 @@ fn row(totals: Totals, fleet: Fleet) -> List<Text> {
   ]
 }
 
-// Says what a share of the capacity comes to.
-pub fn share(target: Fraction, busiest: Station) -> Text {
-  "Target: {rate(target)}. The {bottleneck(busiest)}."
+// Returns what follows the table, which is empty if there's neither a share nor a fleet to give.
+pub fn closing_lines(
+  goal: Goal,
+  totals: Totals,
+  recommended: Fleet?,
+  has_floor_columns: Bool,
+) -> Text {
+  var lines = List<Text>()
+  if goal.share_of is some(busiest) { lines.push(share(goal.orders_per_hour, busiest)) }
+  if recommended is some(fleet) {
+    lines.push(recommendation(totals, fleet))
+    if has_floor_columns { lines.push(whereabouts(totals, fleet)) }
+  }
+
+  if lines.is_empty() { "" } else { "\n{lines.join("\n")}\n" }
 }
 
-pub fn recommendation(totals: Totals, fleet: Fleet) -> Text {
+// Says what a share of the capacity comes to. The station's name is escaped, as it is in a
+// complaint, so that it can't control the terminal.
+fn share(target: Fraction, busiest: Station) -> Text {
+  line = "Target: {rate(target)}. The {bottleneck(busiest)}."
+  "{system.unquoted_line(line)}"
+}
+
+fn recommendation(totals: Totals, fleet: Fleet) -> Text {
   "Recommended fleet: {fleet.with_noun("robot", "robots")}, for {rate(totals.orders_per_hour(fleet))}."
 }
 
-pub fn whereabouts(totals: Totals, fleet: Fleet) -> Text {
+fn whereabouts(totals: Totals, fleet: Fleet) -> Text {
   robots = totals.whereabouts(fleet)
   "Robots on average: {figure(without_noise(robots.driving))} driving, "
     + "{figure(without_noise(robots.being_served))} being served, "

@@ -156,6 +156,11 @@ fn busiest_station(stations: [Station]) -> Station {
   busiest
 }
 
+pub fn totals_of(warehouse: Stations, largest_fleet: Fleet) -> Totals {
+  drive = stations.total_driving(warehouse)
+  Totals(warehouse.map(station => station.load()), drive, largest_fleet)
+}
+
 // Returns none if even the largest fleet falls short.
 pub fn smallest_fleet(totals: Totals, target: Fraction) -> Fleet? {
   claim if result is some(chosen) {
