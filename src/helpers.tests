@@ -1,6 +1,11 @@
 import ./buzen { Fleet, Load, Totals }
 import ./fraction { Fraction }
 
+pub const header = "station,service_seconds,visits_per_order\n"
+
+// Returns the header with more columns after the three that every list has.
+pub fn header_with(columns: Str) -> Text { "{header.trim_end()},{columns}\n" }
+
 pub fn number(text: Str) -> Fraction { Fraction.parse(text) else panic("that's a number") }
 
 pub fn is_same(a: Fraction, b: Fraction) -> Bool { not a.exceeds(b) and not b.exceeds(a) }

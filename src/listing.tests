@@ -1,6 +1,4 @@
-import ./helpers { is_same, number }
-
-pub const header = "station,service_seconds,visits_per_order\n"
+import ./helpers { header, header_with, is_same, number }
 
 pub fn listed(input: [u8]) -> Stations { Listing.parse(input).stations }
 
@@ -72,10 +70,9 @@ test "damaged input never causes a panic" (position: u16, new_byte: u8?) {
   _ = problem(input)
 }
 
-const bench_header = "station,service_seconds,visits_per_order, Benches\n"
-
 test "benches are a whole number, and 1 if they aren't given" {
-  stations = listed("{bench_header}a,1,1,\nb,1,1,\u{a0}\nc,1,1, 3.0 \nd,1,1,01.\ne,1,1,1000.000")
+  stations =
+    listed(header_with(" Benches") + "a,1,1,\nb,1,1,\u{a0}\nc,1,1, 3.0 \nd,1,1,01.\ne,1,1,1000.000")
   expect stations.map(station => Int(station.benches)) == [1, 1, 3, 1, 1000]
   expect listed("{header}a,1,1")[0].benches == 1
 }
@@ -95,16 +92,14 @@ test "other benches are refused, even at a station that isn't working" {
     "18446744073709551617",
     "18446744073709551615",
   )
-  expect problem("{bench_header}a,1,1,2\nb,0,0,{cell}")
+  expect problem(header_with(" Benches") + "a,1,1,2\nb,0,0,{cell}")
     == "line 3: benches has to be a whole number from 1 to 1000"
 }
 
-pub const drive_header = "station,service_seconds,visits_per_order,Drive_Seconds\n"
-
 test "a drive has to be a number, and isn't work" {
-  expect problem("{drive_header}a,1,1,1\nb,0,0,{each("-1", "far", "1e3", ".")}")
+  expect problem(header_with("Drive_Seconds") + "a,1,1,1\nb,0,0,{each("-1", "far", "1e3", ".")}")
     == "line 3: drive_seconds has to be a number such as 12 or 0.25"
-  expect problem("{drive_header}a,0,1,60")
+  expect problem(header_with("Drive_Seconds") + "a,0,1,60")
     == "no station has both a service time and visits above 0"
 }
 

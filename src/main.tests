@@ -1,11 +1,11 @@
 // These tests run the real main on a simulated machine.
 import server/scenarios { CommandResult, run_command }
-import ./helpers { number }
+import ./helpers { header, header_with, number }
 
-const header = "station,service_seconds,visits_per_order\n"
+const floor_header = header_with("drive_seconds,benches")
 
 // The demands are 20 and 30 seconds, so G is 1, 50, 1900, 65000, and the capacity is 120 an hour.
-const two_stations = "station,service_seconds,visits_per_order\npick,10,2\npack,30,1\n"
+const two_stations = header + "pick,10,2\npack,30,1\n"
 const three_rows = """
   robots  orders/hour  wait/order (s)  robots in line
        1       72.000           0.000           0.000
@@ -14,12 +14,155 @@ const three_rows = """
 
   """
 
+// This is examples/warehouse.csv. Packing east is the busiest, with a capacity of 120 an hour.
+const warehouse =
+  header + "picking,8,3\npacking east,50,0.6\npacking west,55,0.4\ncharger,300,0.02\n"
+
+const warehouse_table = """
+  robots  orders/hour  wait/order (s)  robots in line
+       1       43.902           0.000           0.000
+       2       67.706          24.341           0.457
+       3       82.195          49.394           1.127
+       4       91.731          74.980           1.910
+       5       98.363         100.994           2.759
+       6      103.164         127.373           3.650
+       7      106.744         154.077           4.568
+       8      109.472         181.078           5.506
+       9      111.587         208.356           6.458
+      10      113.245         235.892           7.420
+      11      114.559         263.670           8.390
+      12      115.608         291.676           9.366
+      13      116.448         319.893          10.347
+      14      117.125         348.307          11.332
+      15      117.672         376.901          12.319
+      16      118.114         405.662          13.309
+      17      118.472         434.575          14.301
+      18      118.763         463.624          15.294
+      19      118.998         492.796          16.289
+      20      119.189         522.079          17.285
+      21      119.344         551.460          18.281
+      22      119.470         580.927          19.278
+      23      119.571         610.470          20.276
+      24      119.654         640.079          21.274
+      25      119.721         669.747          22.273
+      26      119.775         699.464          23.271
+      27      119.818         729.225          24.270
+      28      119.853         759.023          25.269
+      29      119.882         788.853          26.269
+      30      119.905         818.710          27.268
+      31      119.923         848.590          28.268
+      32      119.938         878.490          29.268
+      33      119.950         908.406          30.267
+      34      119.960         938.336          31.267
+      35      119.968         968.278          32.267
+      36      119.974         998.229          33.267
+      37      119.979        1028.189          34.267
+      38      119.983        1058.156          35.267
+      39      119.986        1088.128          36.266
+      40      119.989        1118.105          37.266
+      41      119.991        1148.086          38.266
+      42      119.993        1178.071          39.266
+      43      119.994        1208.058          40.266
+      44      119.995        1238.048          41.266
+      45      119.996        1268.039          42.266
+      46      119.997        1298.032          43.266
+      47      119.997        1328.026          44.266
+      48      119.998        1358.021          45.266
+      49      119.998        1388.017          46.266
+      50      119.998        1418.014          47.266
+
+  """
+
+// This is examples/floor.csv. Packing is the busiest, with a capacity of 120 an hour.
+const packing_floor = floor_header + "storage,0,2,105,\npacking,120,1,30,4\nlabel,10,1,,\n"
+const packing_floor_table = """
+  robots  orders/hour  wait/order (s)  robots in line
+       1        9.729           0.000           0.000
+       2       19.445           0.270           0.001
+       3       29.145           0.554           0.004
+       4       38.829           0.854           0.009
+       5       48.452           1.501           0.020
+       6       57.927           2.882           0.046
+       7       67.136           5.357           0.099
+       8       75.938           9.253           0.195
+       9       84.182          14.876           0.347
+      10       91.714          22.522           0.573
+      11       98.391          32.473           0.887
+      12      104.102          44.975           1.300
+      13      108.785          60.204           1.819
+      14      112.444          78.220           2.443
+
+  """
+
+type Zeros = Int where 0 <= it <= 60
+type Amount = Int where 0 <= it <= 3
+type Amounts = List<(Amount, Amount)> where it.size <= 4
+type Hundredths = Int where 1 <= it <= 10_100
+type Floor = List<(Amount, Amount, Amount)> where it.size <= 3
+
+// Columns that the program has no use for. `#` stands for a number, since names can't repeat.
+table OtherColumn | cell: Str            | shown: Str {
+  unnamed         | ""                   | ""
+  only_spaces     | " \u{a0}"            | ""
+  padded          | "\tLast Checked # "  | "Last Checked #"
+  nearly_known    | "Benches#"           | "Benches#"
+  quoted          | "\"\"\"Süd\"\", #\"" | "\"Süd\", #"
+  with_controls   | "\"#\r\n\u{1b}[2J\"" | `#\x0d\x0a\x1b[2J`
+}
+
+type OtherColumns = List<(Amount, OtherColumn)> where it.size <= 6
+
+// The file "in" holds `two_stations`.
 fn with_tool(scene: fn()) {
   scenarios.run(main, autostart: false, files: [("in", two_stations)], scene)
 }
 
+// Adds a last column to a list. `cells` begins with the header's.
+fn with_column(list: Str, cells: [Str]) -> Text {
+  lines = list.lines()
+  expect lines.size == cells.size
+  List.filled_by(lines.size, at => "{lines[at]},{cells[at]}\n").join("")
+}
+
+// Returns a table's headings and the rows for its first few fleets.
+fn first_rows(whole: Str, fleets: Int) -> Text { "{whole.lines()[0..=fleets].join("\n")}\n" }
+
 fn complaint(exit_code: u8, message: Str) -> CommandResult {
   CommandResult { exit_code, stderr: "fleet-sizer: {message}\n" }
+}
+
+fn falls_short(largest_fleet: Int, throughput: Str, stdout: Str) -> CommandResult {
+  message = "no fleet up to {largest_fleet} meets the target: "
+    + "the largest finishes {throughput} orders an hour. Try a larger --max-fleet"
+  CommandResult { ..complaint(1, message), stdout }
+}
+
+fn beyond_capacity(busiest: Str, capacity: Str) -> CommandResult {
+  complaint(3, refusal(busiest, capacity))
+}
+
+fn never_reached(busiest: Str, capacity: Str) -> CommandResult {
+  advice = "which a fleet can approach but never reach. Try a lower --target"
+  complaint(3, "{refusal(busiest, capacity)}, {advice}")
+}
+
+fn refusal(busiest: Str, capacity: Str) -> Text {
+  "no fleet can meet the target: the busiest station, \"{busiest}\", "
+    + "has a capacity of {capacity} orders an hour"
+}
+
+// Adds the line on ignored columns to a run's messages.
+fn ignoring(names: Str, run: CommandResult) -> CommandResult {
+  CommandResult { ..run, stderr: "{run.stderr}fleet-sizer: ignored columns: {names}\n" }
+}
+
+// Returns 31 if none of 30 fleets reaches the share, and 32 if it's refused.
+fn fleet_for_share(share: Hundredths, input: Str) -> Int {
+  run = run_command("- -t {share / 100}.{(share % 100).zero_pad(2)}% -n 30", input: input)
+  if run.exit_code == 1 { return 31 }
+  if run.exit_code == 3 { return 32 }
+  (_, some(rest)) = run.stdout.cut_text("Recommended fleet: ") else panic("there is one")
+  rest.cut(' ').0.to_int() else panic("it's a number")
 }
 
 test "every fleet has a row, and one is recommended" with scenarios {
@@ -77,8 +220,6 @@ test "a target that one robot misses by under a billionth takes two" with scenar
   })
 }
 
-type Zeros = Int where 0 <= it <= 60
-
 test "a target's last digit counts, however far along it is" (zeros: Zeros) with scenarios {
   with_tool(() => {
     tiny = ".{"0".repeat(zeros)}1"
@@ -90,10 +231,7 @@ test "a target's last digit counts, however far along it is" (zeros: Zeros) with
 
 test "no fleet is recommended if they all fall short" with scenarios {
   with_tool(() => {
-    message = "no fleet up to 3 meets the target: the largest finishes 105.230 orders an hour. "
-      + "Try a larger --max-fleet"
-    expect run_command("in -t 110 -n 3")
-      == CommandResult { ..complaint(1, message), stdout: three_rows }
+    expect run_command("in -t 110 -n 3") == falls_short(3, "105.230", three_rows)
   })
 }
 
@@ -120,33 +258,21 @@ test "a throughput just under 120 is printed as 119.999, wherever it appears" wi
         + "\nRecommended fleet: 9 robots, for 119.999 orders an hour.\n",
     }
 
-    message = "no fleet up to 8 meets the target: the largest finishes 119.999 orders an hour. "
-      + "Try a larger --max-fleet"
     expect run_command("- --target 119.9999999999 --max-fleet 8", input: input)
-      == CommandResult { ..complaint(1, message), stdout: eight_rows }
+      == falls_short(8, "119.999", eight_rows)
   })
 }
 
 test "a target beyond capacity is refused, with the station's name and no table" with scenarios {
   with_tool(() => {
-    message = "no fleet can meet the target: the busiest station, \"pack\", "
-      + "has a capacity of 120.000 orders an hour"
-    expect run_command("in -t 120.001") == complaint(3, message)
-    expect run_command("in -t 120.000000000000000000000001") == complaint(3, message)
+    expect run_command("in -t 120.001") == beyond_capacity("pack", "120.000")
+    expect run_command("in -t 120.000000000000000000000001") == beyond_capacity("pack", "120.000")
   })
-}
-
-fn never_reached(busiest: Str, capacity: Str) -> CommandResult {
-  message = "no fleet can meet the target: the busiest station, \"{busiest}\", "
-    + "has a capacity of {capacity} orders an hour, which a fleet can approach but never reach. "
-    + "Try a lower --target"
-  complaint(3, message)
 }
 
 test "a target at the capacity is refused if another station is working" with scenarios {
   with_tool(() => {
-    example = "{header}picking,8,3\npacking east,50,0.6\npacking west,55,0.4\ncharger,300,0.02\n"
-    expect run_command("- --target 120 --max-fleet 1000", input: example)
+    expect run_command("- --target 120 --max-fleet 1000", input: warehouse)
       == never_reached("packing east", "120.000")
 
     tied = "{header}gate,2,1\nleft,15,2\nright,100,0.3\n"
@@ -162,10 +288,7 @@ test "a target at the capacity is refused if another station is working" with sc
   })
 }
 
-// Every product of two of these is 0 or divides 3600, so a capacity can be typed exactly.
-type Amount = Int where 0 <= it <= 3
-type Amounts = List<(Amount, Amount)> where it.size <= 4
-
+// Every product of two Amounts is 0 or divides 3600, so a capacity can be typed exactly.
 test "a target is refused exactly when no fleet could meet it" (
   earlier: Amounts,
   later: Amounts,
@@ -185,8 +308,7 @@ test "a target is refused exactly when no fleet could meet it" (
     }
 
     above = run_command("- -t {capacity}.{"0".repeat(zeros)}1 -n 2", input: input)
-    expect above.exit_code == 3
-      and above.stderr.ends_with("\"s{first}\", has a capacity of {capacity}.000 orders an hour\n")
+    expect above == beyond_capacity("s{first}", "{capacity}.000")
 
     below = run_command("- -t {capacity - 1}.999{"9".repeat(zeros)} -n 2", input: input)
     expect below == run_command("- -t {capacity - 1} -n 2", input: input)
@@ -213,10 +335,8 @@ test "one robot reaches the capacity of the only working station" with scenarios
 // A spreadsheet writes 2/3 like this, which leaves the capacity just under 120.
 test "a refusal doesn't give the refused target as the capacity" with scenarios {
   with_tool(() => {
-    message = "no fleet can meet the target: the busiest station, \"pack\", "
-      + "has a capacity of 119.999 orders an hour"
     expect run_command("- -t 120", input: "{header}pack,45,0.666666666666667")
-      == complaint(3, message)
+      == beyond_capacity("pack", "119.999")
   })
 }
 
@@ -263,8 +383,6 @@ test "bad input exits with 2" with scenarios {
   })
 }
 
-const bench_header = "station,service_seconds,visits_per_order,benches\n"
-
 test "a lone station's capacity falls short as usual, with fewer robots than benches"
     with scenarios {
   with_tool(() => {
@@ -274,21 +392,19 @@ test "a lone station's capacity falls short as usual, with fewer robots than ben
            2       80.000           0.000           0.000
 
       """
-    message = "no fleet up to 2 meets the target: the largest finishes 80.000 orders an hour. "
-      + "Try a larger --max-fleet"
-    expect run_command("- --target 120 --max-fleet 2", input: "{bench_header}packing,90,1,3\n")
-      == CommandResult { ..complaint(1, message), stdout }
+    input = header_with("benches") + "packing,90,1,3\n"
+    expect run_command("- --target 120 --max-fleet 2", input: input)
+      == falls_short(2, "80.000", stdout)
   })
 }
 
 test "half a bench exits with 2" with scenarios {
   with_tool(() => {
-    expect run_command("- --target 50", input: "{bench_header}picking,8,3,2\npacking,50,1,2.5\n")
+    input = header_with("benches") + "picking,8,3,2\npacking,50,1,2.5\n"
+    expect run_command("- --target 50", input: input)
       == complaint(2, "line 3: benches has to be a whole number from 1 to 1000")
   })
 }
-
-const floor_header = "station,service_seconds,visits_per_order,drive_seconds,benches\n"
 
 test "a lone station's capacity is refused if an order has any driving" with scenarios {
   with_tool(() => {
@@ -302,22 +418,13 @@ test "a lone station's capacity is refused if an order has any driving" with sce
 test "the first station with the lowest capacity is blamed, and never the driving" with scenarios {
   with_tool(() => {
     input = "{floor_header}packing,200,1,400,8\npicking,20,3,,2\nlabel,30,1,,\n"
-    message = "no fleet can meet the target: the busiest station, \"picking\", "
-      + "has a capacity of 120.000 orders an hour"
-    expect run_command("- --target 121", input: input) == complaint(3, message)
+    expect run_command("- --target 121", input: input) == beyond_capacity("picking", "120.000")
   })
 }
 
 test "driving takes more robots, and the last line says where they are" with scenarios {
   with_tool(() => {
-    input = """
-      station,service_seconds,visits_per_order,drive_seconds
-      picking,8,3,60
-      packing east,50,0.6,50
-      packing west,55,0.4,60
-      charger,300,0.02,300
-
-      """
+    input = with_column(warehouse, ["drive_seconds", "60", "50", "60", "300"])
     stdout = """
       robots  orders/hour  wait/order (s)  robots in line
            1       11.180           0.000           0.000
@@ -345,30 +452,8 @@ test "driving takes more robots, and the last line says where they are" with sce
 
 test "benches share one line, and a drive counts where there's no service" with scenarios {
   with_tool(() => {
-    input = """
-      station,service_seconds,visits_per_order,drive_seconds,benches
-      storage,0,2,105,
-      packing,120,1,30,4
-      label,10,1,,
-      closed,900,0,500,2
-
-      """
-    stdout = """
-      robots  orders/hour  wait/order (s)  robots in line
-           1        9.729           0.000           0.000
-           2       19.445           0.270           0.001
-           3       29.145           0.554           0.004
-           4       38.829           0.854           0.009
-           5       48.452           1.501           0.020
-           6       57.927           2.882           0.046
-           7       67.136           5.357           0.099
-           8       75.938           9.253           0.195
-           9       84.182          14.876           0.347
-          10       91.714          22.522           0.573
-          11       98.391          32.473           0.887
-          12      104.102          44.975           1.300
-          13      108.785          60.204           1.819
-          14      112.444          78.220           2.443
+    input = packing_floor + "closed,900,0,500,2\n"
+    stdout = packing_floor_table + """
 
       Recommended fleet: 14 robots, for 112.444 orders an hour.
       Robots on average: 7.496 driving, 4.060 being served, 2.443 in line.
@@ -380,12 +465,7 @@ test "benches share one line, and a drive counts where there's no service" with 
 
 test "a fleet with a bench for each robot meets its exact throughput" with scenarios {
   with_tool(() => {
-    input = """
-      station,service_seconds,visits_per_order,drive_seconds,benches
-      picking,35,2,45,3
-      packing,110,1,90,1000
-
-      """
+    input = "{floor_header}picking,35,2,45,3\npacking,110,1,90,1000\n"
     stdout = """
       robots  orders/hour  wait/order (s)  robots in line
            1       10.000           0.000           0.000
@@ -426,7 +506,7 @@ test "a lone station with no driving reaches its capacity with a robot for each 
   })
 }
 
-test "either new column adds the last line, and changes nothing else if it's blank" with scenarios {
+test "a blank drive_seconds or benches column adds the last line, and nothing else" with scenarios {
   with_tool(() => {
     line = "Robots on average: 0.000 driving, 1.315 being served, 0.684 in line.\n"
     for column in ["drive_seconds", " BENCHES "] {
@@ -453,43 +533,19 @@ test "a whole number of robots isn't printed as just under itself" with scenario
 
 test "a share is restated between the table and the recommendation" with scenarios {
   with_tool(() => {
-    input = """
-      station,service_seconds,visits_per_order
-      picking,8,3
-      packing east,50,0.6
-      packing west,55,0.4
-      charger,300,0.02
-
-      """
-    stdout = """
-      robots  orders/hour  wait/order (s)  robots in line
-           1       43.902           0.000           0.000
-           2       67.706          24.341           0.457
-           3       82.195          49.394           1.127
-           4       91.731          74.980           1.910
-           5       98.363         100.994           2.759
-           6      103.164         127.373           3.650
-           7      106.744         154.077           4.568
-           8      109.472         181.078           5.506
-           9      111.587         208.356           6.458
+    stdout = first_rows(warehouse_table, 9) + """
 
       Target: 108.000 orders an hour. The busiest station, "packing east", has a capacity of 120.000 orders an hour.
       Recommended fleet: 8 robots, for 109.472 orders an hour.
 
       """
-    expect run_command("- --target 90% --max-fleet 9", input: input) == CommandResult { stdout }
+    expect run_command("- --target 90% --max-fleet 9", input: warehouse) == CommandResult { stdout }
   })
 }
 
 test "a share's figures are rounded down, and the line on the robots is still last" with scenarios {
   with_tool(() => {
-    input = """
-      station,service_seconds,visits_per_order,drive_seconds,benches
-      picking,20,2,40,3
-      packing,35,1,25,2
-      label,17.5,1,10,1
-
-      """
+    input = "{floor_header}picking,20,2,40,3\npacking,35,1,25,2\nlabel,17.5,1,10,1\n"
     stdout = """
       robots  orders/hour  wait/order (s)  robots in line
            1       17.349           0.000           0.000
@@ -514,12 +570,7 @@ test "a share's figures are rounded down, and the line on the robots is still la
 test "a share that's met exactly takes no more robots, and the first of a tie is named"
     with scenarios {
   with_tool(() => {
-    input = """
-      station,service_seconds,visits_per_order
-      east,30,1
-      west,15,2
-
-      """
+    input = "{header}east,30,1\nwest,15,2\n"
     stdout = """
       robots  orders/hour  wait/order (s)  robots in line
            1       60.000           0.000           0.000
@@ -537,12 +588,7 @@ test "a share that's met exactly takes no more robots, and the first of a tie is
 
 test "the whole of a lone station's capacity is met, though no decimal equals it" with scenarios {
   with_tool(() => {
-    input = """
-      station,service_seconds,visits_per_order,drive_seconds,benches
-      closed,40,0,,
-      packing,7,1,,3
-
-      """
+    input = "{floor_header}closed,40,0,,\npacking,7,1,,3\n"
     stdout = """
       robots  orders/hour  wait/order (s)  robots in line
            1      514.285           0.000           0.000
@@ -559,35 +605,23 @@ test "the whole of a lone station's capacity is met, though no decimal equals it
   })
 }
 
-const packing_floor = floor_header + "storage,0,2,105,\npacking,120,1,30,4\nlabel,10,1,,\n"
-
 test "a share is restated even if every fleet falls short" with scenarios {
   with_tool(() => {
-    stdout = """
-      robots  orders/hour  wait/order (s)  robots in line
-           1        9.729           0.000           0.000
-           2       19.445           0.270           0.001
-           3       29.145           0.554           0.004
-           4       38.829           0.854           0.009
-           5       48.452           1.501           0.020
+    stdout = first_rows(packing_floor_table, 5) + """
 
       Target: 114.000 orders an hour. The busiest station, "packing", has a capacity of 120.000 orders an hour.
 
       """
-    message = "no fleet up to 5 meets the target: the largest finishes 48.452 orders an hour. "
-      + "Try a larger --max-fleet"
     expect run_command("- --target 95% --max-fleet 5", input: packing_floor)
-      == CommandResult { ..complaint(1, message), stdout }
+      == falls_short(5, "48.452", stdout)
   })
 }
 
 test "a share above 100 is refused as beyond capacity" with scenarios {
   with_tool(() => {
-    message = "no fleet can meet the target: the busiest station, \"packing\", "
-      + "has a capacity of 120.000 orders an hour"
     for target in ["100.5%", "100.{"0".repeat(40)}1%", "1{"0".repeat(40)}%"] {
       expect run_command("- --target {target} --max-fleet 5", input: packing_floor)
-        == complaint(3, message)
+        == beyond_capacity("packing", "120.000")
     }
   })
 }
@@ -625,7 +659,7 @@ test "a share's station is named as in a refusal, and can't control the terminal
     for (cell, written) in names {
       input = "{header}\"{cell}\",30,1"
       named = "busiest station, \"{written}\", has a capacity of 120.000 orders an hour"
-      expect run_command("- -t 101%", input: input).stderr.ends_with("the {named}\n")
+      expect run_command("- -t 101%", input: input) == beyond_capacity(written, "120.000")
       expect run_command("- -t 50%", input: input).stdout
         .contains("\n\nTarget: 60.000 orders an hour. The {named}.\nRecommended")
     }
@@ -634,10 +668,9 @@ test "a share's station is named as in a refusal, and can't control the terminal
 
 test "a target that's neither form exits with 2" with scenarios {
   with_tool(() => {
-    message =
-      "--target has to be a number above 0, such as 90.5, or a share such as 90% " + "(see --help)"
+    message = "--target has to be a number above 0, such as 90.5, or a share such as 90%"
     for target in ["0%", "%", "90 %", "90%%", "ninety", "0"] {
-      expect run_command("in --target '{target}'") == complaint(2, message)
+      expect run_command("in --target '{target}'") == complaint(2, "{message} (see --help)")
     }
   })
 }
@@ -646,18 +679,6 @@ test "--help describes the share" with scenarios {
   with_tool(() => {
     expect run_command("--help").stdout.contains("a share of the busiest station's capacity")
   })
-}
-
-type Hundredths = Int where 1 <= it <= 10_100
-type Floor = List<(Amount, Amount, Amount)> where it.size <= 3
-
-// Returns 31 if none of 30 fleets reaches the share, and 32 if it's refused.
-fn fleet_for_share(share: Hundredths, input: Str) -> Int {
-  run = run_command("- -t {share / 100}.{(share % 100).zero_pad(2)}% -n 30", input: input)
-  if run.exit_code == 1 { return 31 }
-  if run.exit_code == 3 { return 32 }
-  (_, some(rest)) = run.stdout.cut_text("Recommended fleet: ") else panic("there is one")
-  rest.cut(' ').0.to_int() else panic("it's a number")
 }
 
 test "a larger share never gets a smaller fleet" (others: Floor, share: Hundredths) with scenarios {
@@ -674,13 +695,8 @@ test "a larger share never gets a smaller fleet" (others: Floor, share: Hundredt
 
 test "a misspelled column is named, after a recommendation" with scenarios {
   with_tool(() => {
-    input = """
-      station,service_seconds,visits_per_order,drive seconds,benches, Note\u{20}
-      storage,0,2,105,,
-      packing,120,1,30,4,new
-      label,10,1,,,
-
-      """
+    misspelled = packing_floor.replace("drive_seconds", "drive seconds")
+    input = with_column(misspelled, [" Note ", "", "new", ""])
     stdout = """
       robots  orders/hour  wait/order (s)  robots in line
            1       27.692           0.000           0.000
@@ -695,7 +711,7 @@ test "a misspelled column is named, after a recommendation" with scenarios {
 
       """
     expect run_command("- --target 90% --max-fleet 5", input: input)
-      == CommandResult { ..complaint(0, `ignored columns: "drive seconds", "Note"`), stdout }
+      == ignoring(`"drive seconds", "Note"`, CommandResult { stdout })
   })
 }
 
@@ -708,25 +724,10 @@ test "a misspelled column is named after a refusal, but one with no name isn't" 
       label,10,1,,,,
 
       """
-    stderr = "fleet-sizer: no fleet can meet the target: the busiest station, \"packing\", "
-      + "has a capacity of 30.000 orders an hour\n"
-      + "fleet-sizer: ignored columns: \"bench\"\n"
     expect run_command("- --target 100 --max-fleet 14", input: input)
-      == CommandResult { exit_code: 3, stderr }
+      == ignoring(`"bench"`, beyond_capacity("packing", "30.000"))
   })
 }
-
-// Columns that the program has no use for. `#` stands for a number, since names can't repeat.
-table OtherColumn | cell: Str            | shown: Str {
-  unnamed         | ""                   | ""
-  only_spaces     | " \u{a0}"            | ""
-  padded          | "\tLast Checked # "  | "Last Checked #"
-  nearly_known    | "Benches#"           | "Benches#"
-  quoted          | "\"\"\"Süd\"\", #\"" | "\"Süd\", #"
-  with_controls   | "\"#\r\n\u{1b}[2J\"" | `#\x0d\x0a\x1b[2J`
-}
-
-type OtherColumns = List<(Amount, OtherColumn)> where it.size <= 6
 
 test "other columns are all named, last and in order, and change nothing else" (
   others: OtherColumns,
@@ -748,13 +749,12 @@ test "other columns are all named, last and in order, and change nothing else" (
   }
 
   input = "{names.join(",")},drive_seconds,benches\n{cells.join(",")},30,1\n"
-  warning = if shown.is_empty() { "" } else { "fleet-sizer: ignored columns: {shown.join(", ")}\n" }
   with_tool(() => {
     for (target, exit_code) in [("60", 0), ("50%", 0), ("119", 1), ("99%", 1), ("120", 3)] {
       plain = run_command("- -t {target} -n 2", input: "{floor_header}pack,30,1,30,1\n")
       expect plain.exit_code == exit_code and not plain.stderr.contains("ignored")
       expect run_command("- -t {target} -n 2", input: input)
-        == CommandResult { ..plain, stderr: plain.stderr + warning }
+        == if shown.is_empty() { plain } else { ignoring(shown.join(", "), plain) }
     }
 
     expect run_command("- -t 60", input: input + "short").stderr.lines().size == 1
@@ -789,49 +789,23 @@ test "ditto marks don't swallow a station" with scenarios {
 
 test "a real note may have several lines, be a quote mark or begin with a comma" with scenarios {
   with_tool(() => {
-    input = "station,service_seconds,visits_per_order,note\n"
-      + "picking,8,3,\"measured in May,\nand again in June\"\n"
-      + "Packing East,50,0.6,\"\"\"\"\n"
-      + "packing west,55,0.4,\", roughly\"\n"
-      + "charger,300,0.02,\n"
-    stdout = """
-      robots  orders/hour  wait/order (s)  robots in line
-           1       43.902           0.000           0.000
-           2       67.706          24.341           0.457
-           3       82.195          49.394           1.127
-           4       91.731          74.980           1.910
-           5       98.363         100.994           2.759
+    notes = ["note", "\"measured in May,\nand again in June\"", `""""`, `", roughly"`, ""]
+    input = with_column(warehouse.replace("packing east", "Packing East"), notes)
+    stdout = first_rows(warehouse_table, 5) + """
 
       Target: 108.000 orders an hour. The busiest station, "Packing East", has a capacity of 120.000 orders an hour.
 
       """
-    stderr = "fleet-sizer: no fleet up to 5 meets the target: the largest finishes "
-      + "98.363 orders an hour. Try a larger --max-fleet\n"
-      + "fleet-sizer: ignored columns: \"note\"\n"
     expect run_command("- --target 90% --max-fleet 5", input: input)
-      == CommandResult { exit_code: 1, stdout, stderr }
+      == ignoring(`"note"`, falls_short(5, "98.363", stdout))
   })
 }
 
 test "zero-width spaces don't hide a column, or make a name" with scenarios {
   with_tool(() => {
-    input = "station,service_seconds,visits_per_order,drive_seconds\u{200b}, \u{2060}benches\n"
+    input = header_with("drive_seconds\u{200b}, \u{2060}benches")
       + "storage,0,2,105\u{feff},\u{200b}\n\u{200b}\npacking\u{2060} ,120,1,30,4\nlabel,10,1,,\n"
-    stdout = """
-      robots  orders/hour  wait/order (s)  robots in line
-           1        9.729           0.000           0.000
-           2       19.445           0.270           0.001
-           3       29.145           0.554           0.004
-           4       38.829           0.854           0.009
-           5       48.452           1.501           0.020
-           6       57.927           2.882           0.046
-           7       67.136           5.357           0.099
-           8       75.938           9.253           0.195
-           9       84.182          14.876           0.347
-          10       91.714          22.522           0.573
-          11       98.391          32.473           0.887
-          12      104.102          44.975           1.300
-          13      108.785          60.204           1.819
+    stdout = first_rows(packing_floor_table, 13) + """
 
       Target: 108.000 orders an hour. The busiest station, "packing", has a capacity of 120.000 orders an hour.
       Recommended fleet: 13 robots, for 108.785 orders an hour.
@@ -846,15 +820,7 @@ test "zero-width spaces don't hide a column, or make a name" with scenarios {
 
 test "a station isn't counted twice in another case" with scenarios {
   with_tool(() => {
-    input = """
-      station,service_seconds,visits_per_order
-      picking,8,3
-      packing east,50,0.6
-      packing west,55,0.4
-      charger,300,0.02
-      Packing East,50,0.6
-
-      """
+    input = warehouse + "Packing East,50,0.6\n"
     expect run_command("- --target 100", input: input)
       == complaint(2, "line 6: \"Packing East\" is listed twice")
   })
@@ -862,62 +828,8 @@ test "a station isn't counted twice in another case" with scenarios {
 
 test "a list in a file gets a row for each of 50 fleets" with scenarios {
   with_tool(() => {
-    scenarios.write_file(
-      "warehouse.csv",
-      "{header}picking,8,3\npacking east,50,0.6\npacking west,55,0.4\ncharger,300,0.02\n",
-    )
-    stdout = """
-      robots  orders/hour  wait/order (s)  robots in line
-           1       43.902           0.000           0.000
-           2       67.706          24.341           0.457
-           3       82.195          49.394           1.127
-           4       91.731          74.980           1.910
-           5       98.363         100.994           2.759
-           6      103.164         127.373           3.650
-           7      106.744         154.077           4.568
-           8      109.472         181.078           5.506
-           9      111.587         208.356           6.458
-          10      113.245         235.892           7.420
-          11      114.559         263.670           8.390
-          12      115.608         291.676           9.366
-          13      116.448         319.893          10.347
-          14      117.125         348.307          11.332
-          15      117.672         376.901          12.319
-          16      118.114         405.662          13.309
-          17      118.472         434.575          14.301
-          18      118.763         463.624          15.294
-          19      118.998         492.796          16.289
-          20      119.189         522.079          17.285
-          21      119.344         551.460          18.281
-          22      119.470         580.927          19.278
-          23      119.571         610.470          20.276
-          24      119.654         640.079          21.274
-          25      119.721         669.747          22.273
-          26      119.775         699.464          23.271
-          27      119.818         729.225          24.270
-          28      119.853         759.023          25.269
-          29      119.882         788.853          26.269
-          30      119.905         818.710          27.268
-          31      119.923         848.590          28.268
-          32      119.938         878.490          29.268
-          33      119.950         908.406          30.267
-          34      119.960         938.336          31.267
-          35      119.968         968.278          32.267
-          36      119.974         998.229          33.267
-          37      119.979        1028.189          34.267
-          38      119.983        1058.156          35.267
-          39      119.986        1088.128          36.266
-          40      119.989        1118.105          37.266
-          41      119.991        1148.086          38.266
-          42      119.993        1178.071          39.266
-          43      119.994        1208.058          40.266
-          44      119.995        1238.048          41.266
-          45      119.996        1268.039          42.266
-          46      119.997        1298.032          43.266
-          47      119.997        1328.026          44.266
-          48      119.998        1358.021          45.266
-          49      119.998        1388.017          46.266
-          50      119.998        1418.014          47.266
+    scenarios.write_file("warehouse.csv", warehouse)
+    stdout = warehouse_table + """
 
       Recommended fleet: 12 robots, for 115.608 orders an hour.
 
@@ -972,7 +884,7 @@ test "the first missing column is named, and the ignored ones aren't" with scena
 
 test "even an ignored column can't be repeated" with scenarios {
   with_tool(() => {
-    input = "station,service_seconds,visits_per_order,Note, note\npicking,8,3,a,b\n"
+    input = header_with("Note, note") + "picking,8,3,a,b\n"
     expect run_command("- -t 50", input: input)
       == complaint(2, "two columns have the same name, on line 1")
   })
@@ -995,8 +907,7 @@ test "a bad drive is reported before bad benches, whatever the columns' order" w
 
 test "a list with driving and no work exits with 2" with scenarios {
   with_tool(() => {
-    input =
-      "station,service_seconds,visits_per_order,drive_seconds\nstorage,0,2,105\nclosed,900,0,\n"
+    input = header_with("drive_seconds") + "storage,0,2,105\nclosed,900,0,\n"
     expect run_command("- -t 50", input: input)
       == complaint(2, "no station has both a service time and visits above 0")
   })
