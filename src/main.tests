@@ -2,11 +2,12 @@
 import server/scenarios { CommandResult, run_command }
 import ./helpers { header, header_with, number }
 
-const floor_header = header_with("drive_seconds,benches")
+pub const floor_header = header_with("drive_seconds,benches")
 
 // The demands are 20 and 30 seconds, so G is 1, 50, 1900, 65000, and the capacity is 120 an hour.
-const two_stations = header + "pick,10,2\npack,30,1\n"
-const three_rows = """
+pub const two_stations = header + "pick,10,2\npack,30,1\n"
+
+pub const three_rows = """
   robots  orders/hour  wait/order (s)  robots in line
        1       72.000           0.000           0.000
        2       94.736          26.000           0.684
@@ -15,7 +16,7 @@ const three_rows = """
   """
 
 // This is examples/warehouse.csv. Packing east is the busiest, with a capacity of 120 an hour.
-const warehouse =
+pub const warehouse =
   header + "picking,8,3\npacking east,50,0.6\npacking west,55,0.4\ncharger,300,0.02\n"
 
 const warehouse_table = """
@@ -75,6 +76,7 @@ const warehouse_table = """
 
 // This is examples/floor.csv. Packing is the busiest, with a capacity of 120 an hour.
 const packing_floor = floor_header + "storage,0,2,105,\npacking,120,1,30,4\nlabel,10,1,,\n"
+
 const packing_floor_table = """
   robots  orders/hour  wait/order (s)  robots in line
        1        9.729           0.000           0.000
@@ -94,9 +96,8 @@ const packing_floor_table = """
 
   """
 
-type Zeros = Int where 0 <= it <= 60
-type Amount = Int where 0 <= it <= 3
-type Amounts = List<(Amount, Amount)> where it.size <= 4
+pub type Zeros = Int where 0 <= it <= 60
+pub type Amount = Int where 0 <= it <= 3
 type Hundredths = Int where 1 <= it <= 10_100
 type Floor = List<(Amount, Amount, Amount)> where it.size <= 3
 
@@ -113,7 +114,7 @@ table OtherColumn | cell: Str            | shown: Str {
 type OtherColumns = List<(Amount, OtherColumn)> where it.size <= 6
 
 // The file "in" holds `two_stations`.
-fn with_tool(scene: fn()) {
+pub fn with_tool(scene: fn()) {
   scenarios.run(main, autostart: false, files: [("in", two_stations)], scene)
 }
 
@@ -131,17 +132,17 @@ fn complaint(exit_code: u8, message: Str) -> CommandResult {
   CommandResult { exit_code, stderr: "fleet-sizer: {message}\n" }
 }
 
-fn falls_short(largest_fleet: Int, throughput: Str, stdout: Str) -> CommandResult {
+pub fn falls_short(largest_fleet: Int, throughput: Str, stdout: Str) -> CommandResult {
   message = "no fleet up to {largest_fleet} meets the target: "
     + "the largest finishes {throughput} orders an hour. Try a larger --max-fleet"
   CommandResult { ..complaint(1, message), stdout }
 }
 
-fn beyond_capacity(busiest: Str, capacity: Str) -> CommandResult {
+pub fn beyond_capacity(busiest: Str, capacity: Str) -> CommandResult {
   complaint(3, refusal(busiest, capacity))
 }
 
-fn never_reached(busiest: Str, capacity: Str) -> CommandResult {
+pub fn never_reached(busiest: Str, capacity: Str) -> CommandResult {
   advice = "which a fleet can approach but never reach. Try a lower --target"
   complaint(3, "{refusal(busiest, capacity)}, {advice}")
 }
@@ -165,17 +166,6 @@ fn fleet_for_share(share: Hundredths, input: Str) -> Int {
   rest.cut(' ').0.to_int() else panic("it's a number")
 }
 
-test "every fleet has a row, and one is recommended" with scenarios {
-  with_tool(() => {
-    expected = CommandResult {
-      stdout: "{three_rows}\nRecommended fleet: 2 robots, for 94.736 orders an hour.\n",
-    }
-
-    expect run_command("in --target 90 --max-fleet 3") == expected
-    expect run_command("- -t 90 -n 3", input: two_stations) == expected
-  })
-}
-
 test "50 fleets are tried by default" with scenarios {
   with_tool(() => {
     expect run_command("in -t 90") == run_command("in -t 90 -n 50")
@@ -197,41 +187,6 @@ test "a whole figure isn't printed as just under itself" with scenarios {
     lines = run_command("- -t 125 -n 40", input: "{header}pack,28.8,1").stdout
     expect lines.lines()[1..=40].all(line => line.words().get(1) == "125.000")
     expect lines.lines()[1..=40].all(line => line.ends_with(".000"))
-  })
-}
-
-// From 62 robots on, the throughput is within half a billionth of 120.
-test "the recommended fleet is the first whose row shows the target" with scenarios {
-  with_tool(() => {
-    for target in ["72", "94.736", "94.737", "119.999", "119.{"9".repeat(30)}"] {
-      lines = run_command("in -t {target} -n 100").stdout.lines().map(line => "{line}")
-      rates = lines[1..=100].map(line => number(line.words().get(1) else panic("it has a rate")))
-      first = rates.find_where(rate => not number(target).exceeds(rate)) else panic("it's met")
-      expect lines[102].starts_with("Recommended fleet: {first + 1} robot")
-    }
-  })
-}
-
-test "a target that one robot misses by under a billionth takes two" with scenarios {
-  with_tool(() => {
-    expect run_command("in --target 72.0000000004 --max-fleet 3") == CommandResult {
-      stdout: "{three_rows}\nRecommended fleet: 2 robots, for 94.736 orders an hour.\n",
-    }
-  })
-}
-
-test "a target's last digit counts, however far along it is" (zeros: Zeros) with scenarios {
-  with_tool(() => {
-    tiny = ".{"0".repeat(zeros)}1"
-    expect run_command("in -t 0{tiny} -n 3") == run_command("in -t 1 -n 3")
-    expect run_command("in -t 120{tiny}") == run_command("in -t 121")
-    expect run_command("in -t 119.999{"9".repeat(zeros)} -n 3") == run_command("in -t 119 -n 3")
-  })
-}
-
-test "no fleet is recommended if they all fall short" with scenarios {
-  with_tool(() => {
-    expect run_command("in -t 110 -n 3") == falls_short(3, "105.230", three_rows)
   })
 }
 
@@ -260,91 +215,6 @@ test "a throughput just under 120 is printed as 119.999, wherever it appears" wi
 
     expect run_command("- --target 119.9999999999 --max-fleet 8", input: input)
       == falls_short(8, "119.999", eight_rows)
-  })
-}
-
-test "a target beyond capacity is refused, with the station's name and no table" with scenarios {
-  with_tool(() => {
-    expect run_command("in -t 120.001") == beyond_capacity("pack", "120.000")
-    expect run_command("in -t 120.000000000000000000000001") == beyond_capacity("pack", "120.000")
-  })
-}
-
-test "a target at the capacity is refused if another station is working" with scenarios {
-  with_tool(() => {
-    expect run_command("- --target 120 --max-fleet 1000", input: warehouse)
-      == never_reached("packing east", "120.000")
-
-    tied = "{header}gate,2,1\nleft,15,2\nright,100,0.3\n"
-    expect run_command("- --target 120.000", input: tied) == never_reached("left", "120.000")
-
-    barely_working = "{header}blink,0.000000000000000000000001,1\npack,28.8,1\n"
-    expect run_command("- --target 125 --max-fleet 3", input: barely_working)
-      == never_reached("pack", "125.000")
-
-    // The capacity is still rounded down, though the target has more places.
-    expect run_command("- -t 0.3662109375", input: "{header}age,9830.4,1\npack,30,1\n")
-      == never_reached("age", "0.366")
-  })
-}
-
-// Every product of two Amounts is 0 or divides 3600, so a capacity can be typed exactly.
-test "a target is refused exactly when no fleet could meet it" (
-  earlier: Amounts,
-  later: Amounts,
-  zeros: Zeros,
-) with scenarios {
-  rows = earlier + [(1, 2)] + later
-  input = header + List.filled_by(rows.size, at => "s{at},{rows[at].0},{rows[at].1}\n").join("")
-  demands = rows.map(((seconds, visits)) => seconds * visits)
-  first = demands.find_where(demand => demands.all(other => other <= demand)) else panic("one is")
-  capacity = 3600 / demands[first]
-  with_tool(() => {
-    at_capacity = run_command("- -t {capacity}.{"0".repeat(zeros)} -n 2", input: input)
-    if rows.count(((seconds, visits)) => seconds > 0 and visits > 0) == 1 {
-      expect at_capacity.exit_code == 0 and at_capacity.stdout.contains("fleet: 1 robot,")
-    } else {
-      expect at_capacity == never_reached("s{first}", "{capacity}.000")
-    }
-
-    above = run_command("- -t {capacity}.{"0".repeat(zeros)}1 -n 2", input: input)
-    expect above == beyond_capacity("s{first}", "{capacity}.000")
-
-    below = run_command("- -t {capacity - 1}.999{"9".repeat(zeros)} -n 2", input: input)
-    expect below == run_command("- -t {capacity - 1} -n 2", input: input)
-      and below.stdout.starts_with("robots")
-  })
-}
-
-test "one robot reaches the capacity of the only working station" with scenarios {
-  with_tool(() => {
-    input = "{header}closed,900,0\npack,28.8,1\ngate,0,5\n"
-    stdout = """
-      robots  orders/hour  wait/order (s)  robots in line
-           1      125.000           0.000           0.000
-           2      125.000          28.800           1.000
-           3      125.000          57.600           2.000
-
-      Recommended fleet: 1 robot, for 125.000 orders an hour.
-
-      """
-    expect run_command("- --target 125 --max-fleet 3", input: input) == CommandResult { stdout }
-  })
-}
-
-// A spreadsheet writes 2/3 like this, which leaves the capacity just under 120.
-test "a refusal doesn't give the refused target as the capacity" with scenarios {
-  with_tool(() => {
-    expect run_command("- -t 120", input: "{header}pack,45,0.666666666666667")
-      == beyond_capacity("pack", "119.999")
-  })
-}
-
-test "a station's name can't control the terminal" with scenarios {
-  with_tool(() => {
-    refused = run_command("- -t 999", input: "{header}Süd\u{1b}[2J,30,1")
-    expect refused.exit_code == 3 and refused.stderr.contains("Süd")
-    expect not refused.stderr.contains("\u{1b}")
   })
 }
 
@@ -383,42 +253,11 @@ test "bad input exits with 2" with scenarios {
   })
 }
 
-test "a lone station's capacity falls short as usual, with fewer robots than benches"
-    with scenarios {
-  with_tool(() => {
-    stdout = """
-      robots  orders/hour  wait/order (s)  robots in line
-           1       40.000           0.000           0.000
-           2       80.000           0.000           0.000
-
-      """
-    input = header_with("benches") + "packing,90,1,3\n"
-    expect run_command("- --target 120 --max-fleet 2", input: input)
-      == falls_short(2, "80.000", stdout)
-  })
-}
-
 test "half a bench exits with 2" with scenarios {
   with_tool(() => {
     input = header_with("benches") + "picking,8,3,2\npacking,50,1,2.5\n"
     expect run_command("- --target 50", input: input)
       == complaint(2, "line 3: benches has to be a whole number from 1 to 1000")
-  })
-}
-
-test "a lone station's capacity is refused if an order has any driving" with scenarios {
-  with_tool(() => {
-    for rows in ["packing,90,1,0.001,3\n", "gate,0,1,0.{"0".repeat(400)}1,\npacking,90,1,,3\n"] {
-      expect run_command("- --target 120 --max-fleet 1000", input: floor_header + rows)
-        == never_reached("packing", "120.000")
-    }
-  })
-}
-
-test "the first station with the lowest capacity is blamed, and never the driving" with scenarios {
-  with_tool(() => {
-    input = "{floor_header}packing,200,1,400,8\npicking,20,3,,2\nlabel,30,1,,\n"
-    expect run_command("- --target 121", input: input) == beyond_capacity("picking", "120.000")
   })
 }
 
@@ -460,49 +299,6 @@ test "benches share one line, and a drive counts where there's no service" with 
 
       """
     expect run_command("- --target 110 --max-fleet 14", input: input) == CommandResult { stdout }
-  })
-}
-
-test "a fleet with a bench for each robot meets its exact throughput" with scenarios {
-  with_tool(() => {
-    input = "{floor_header}picking,35,2,45,3\npacking,110,1,90,1000\n"
-    stdout = """
-      robots  orders/hour  wait/order (s)  robots in line
-           1       10.000           0.000           0.000
-           2       20.000           0.000           0.000
-           3       30.000           0.000           0.000
-           4       39.980           0.171           0.001
-           5       49.911           0.641           0.008
-
-      Recommended fleet: 3 robots, for 30.000 orders an hour.
-      Robots on average: 1.500 driving, 1.500 being served, 0.000 in line.
-
-      """
-    expect run_command("- --target 30 --max-fleet 5", input: input) == CommandResult { stdout }
-  })
-}
-
-test "a lone station with no driving reaches its capacity with a robot for each bench"
-    with scenarios {
-  with_tool(() => {
-    input = """
-      Benches,station,DRIVE_SECONDS,visits_per_order,service_seconds
-      3.0,packing,0,1,90
-      ,closed,60,0,20
-
-      """
-    stdout = """
-      robots  orders/hour  wait/order (s)  robots in line
-           1       40.000           0.000           0.000
-           2       80.000           0.000           0.000
-           3      120.000           0.000           0.000
-           4      120.000          30.000           1.000
-
-      Recommended fleet: 3 robots, for 120.000 orders an hour.
-      Robots on average: 0.000 driving, 3.000 being served, 0.000 in line.
-
-      """
-    expect run_command("- --target 120 --max-fleet 4", input: input) == CommandResult { stdout }
   })
 }
 
