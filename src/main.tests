@@ -19,7 +19,7 @@ pub const three_rows = """
 pub const warehouse =
   header + "picking,8,3\npacking east,50,0.6\npacking west,55,0.4\ncharger,300,0.02\n"
 
-const warehouse_table = """
+pub const warehouse_table = """
   robots  orders/hour  wait/order (s)  robots in line
        1       43.902           0.000           0.000
        2       67.706          24.341           0.457
@@ -75,9 +75,9 @@ const warehouse_table = """
   """
 
 // This is examples/floor.csv. Packing is the busiest, with a capacity of 120 an hour.
-const packing_floor = floor_header + "storage,0,2,105,\npacking,120,1,30,4\nlabel,10,1,,\n"
+pub const packing_floor = floor_header + "storage,0,2,105,\npacking,120,1,30,4\nlabel,10,1,,\n"
 
-const packing_floor_table = """
+pub const packing_floor_table = """
   robots  orders/hour  wait/order (s)  robots in line
        1        9.729           0.000           0.000
        2       19.445           0.270           0.001
@@ -119,7 +119,7 @@ pub fn with_tool(scene: fn()) {
 }
 
 // Adds a last column to a list. `cells` begins with the header's.
-fn with_column(list: Str, cells: [Str]) -> Text {
+pub fn with_column(list: Str, cells: [Str]) -> Text {
   lines = list.lines()
   expect lines.size == cells.size
   List.filled_by(lines.size, at => "{lines[at]},{cells[at]}\n").join("")
@@ -172,73 +172,6 @@ test "50 fleets are tried by default" with scenarios {
   })
 }
 
-test "stations with no work, or next to none, change no figure" with scenarios {
-  with_tool(() => {
-    zeros = "0".repeat(400)
-    input = "{header}closed,900,0\nblink,0.{zeros}1,1\n"
-      + "pack,30{zeros},0.{zeros[1..]}1\npick,10,2\ngate,0,5"
-    expect run_command("- -t 90 -n 3", input: input) == run_command("in -t 90 -n 3")
-  })
-}
-
-// No Float equals 28.8.
-test "a whole figure isn't printed as just under itself" with scenarios {
-  with_tool(() => {
-    lines = run_command("- -t 125 -n 40", input: "{header}pack,28.8,1").stdout
-    expect lines.lines()[1..=40].all(line => line.words().get(1) == "125.000")
-    expect lines.lines()[1..=40].all(line => line.ends_with(".000"))
-  })
-}
-
-// From 4 robots on, the throughput is within a thousandth of 120, and from 8 within a billionth.
-test "a throughput just under 120 is printed as 119.999, wherever it appears" with scenarios {
-  with_tool(() => {
-    input = "{header}pack,30,1\nscan,1,1\n"
-    eight_rows = """
-      robots  orders/hour  wait/order (s)  robots in line
-           1      116.129           0.000           0.000
-           2      119.871          29.064           0.967
-           3      119.995          59.003           1.966
-           4      119.999          89.000           2.966
-           5      119.999         119.000           3.966
-           6      119.999         149.000           4.966
-           7      119.999         179.000           5.966
-           8      119.999         209.000           6.966
-
-      """
-    expect run_command("- --target 119.9999999999 --max-fleet 10", input: input) == CommandResult {
-      stdout: eight_rows
-        + "     9      119.999         239.000           7.966\n"
-        + "    10      119.999         269.000           8.966\n"
-        + "\nRecommended fleet: 9 robots, for 119.999 orders an hour.\n",
-    }
-
-    expect run_command("- --target 119.9999999999 --max-fleet 8", input: input)
-      == falls_short(8, "119.999", eight_rows)
-  })
-}
-
-test "a column widens to fit its figures" with scenarios {
-  with_tool(() => {
-    lines = run_command("- -t 90 -n 1", input: "{header}scan,0.0001,1").stdout
-    expect lines.starts_with("""
-      robots   orders/hour  wait/order (s)  robots in line
-           1  36000000.000           0.000           0.000
-      """)
-  })
-}
-
-test "a column fits its widest figure, which is in the last row" with scenarios {
-  with_tool(() => {
-    printed = run_command("- -t 0.00000001 -n 3", input: "{header}age,137438953472,1").stdout
-    expect printed.starts_with("""
-      robots  orders/hour    wait/order (s)  robots in line
-           1        0.000             0.000           0.000
-           2        0.000  137438953472.000           1.000
-      """)
-  })
-}
-
 test "bad input exits with 2" with scenarios {
   with_tool(() => {
     expect run_command("x -t 90") == complaint(2, "\"x\": no such file or folder")
@@ -258,72 +191,6 @@ test "half a bench exits with 2" with scenarios {
     input = header_with("benches") + "picking,8,3,2\npacking,50,1,2.5\n"
     expect run_command("- --target 50", input: input)
       == complaint(2, "line 3: benches has to be a whole number from 1 to 1000")
-  })
-}
-
-test "driving takes more robots, and the last line says where they are" with scenarios {
-  with_tool(() => {
-    input = with_column(warehouse, ["drive_seconds", "60", "50", "60", "300"])
-    stdout = """
-      robots  orders/hour  wait/order (s)  robots in line
-           1       11.180           0.000           0.000
-           2       21.937           6.198           0.037
-           3       32.225          13.141           0.117
-           4       41.992          20.919           0.244
-           5       51.190          29.629           0.421
-           6       59.772          39.367           0.653
-           7       67.700          50.228           0.944
-           8       74.942          62.296           1.296
-           9       81.479          75.644           1.712
-          10       87.310          90.321           2.190
-          11       92.446         106.353           2.731
-          12       96.917         123.739           3.331
-          13      100.765         142.446           3.987
-          14      104.042         162.418           4.694
-
-      Recommended fleet: 13 robots, for 100.765 orders an hour.
-      Robots on average: 6.717 driving, 2.295 being served, 3.987 in line.
-
-      """
-    expect run_command("- --target 100 --max-fleet 14", input: input) == CommandResult { stdout }
-  })
-}
-
-test "benches share one line, and a drive counts where there's no service" with scenarios {
-  with_tool(() => {
-    input = packing_floor + "closed,900,0,500,2\n"
-    stdout = packing_floor_table + """
-
-      Recommended fleet: 14 robots, for 112.444 orders an hour.
-      Robots on average: 7.496 driving, 4.060 being served, 2.443 in line.
-
-      """
-    expect run_command("- --target 110 --max-fleet 14", input: input) == CommandResult { stdout }
-  })
-}
-
-test "a blank drive_seconds or benches column adds the last line, and nothing else" with scenarios {
-  with_tool(() => {
-    line = "Robots on average: 0.000 driving, 1.315 being served, 0.684 in line.\n"
-    for column in ["drive_seconds", " BENCHES "] {
-      input = "{column},{header},pick,10,2\n,pack,30,1\n"
-      expect run_command("- -t 90", input: input).stdout == run_command("in -t 90").stdout + line
-      expect run_command("- -t 110 -n 3", input: input) == run_command("in -t 110 -n 3")
-    }
-  })
-}
-
-// No Float equals 28.8 or 115.2.
-test "a whole number of robots isn't printed as just under itself" with scenarios {
-  with_tool(() => {
-    for fifths in 1..=8 {
-      printed =
-        run_command("- -t {125 * fifths}", input: "{floor_header}pack,28.8,1,115.2,50").stdout
-      expect printed.ends_with(
-        "Recommended fleet: {5 * fifths} robots, for {125 * fifths}.000 orders an hour.\n"
-          + "Robots on average: {4 * fifths}.000 driving, {fifths}.000 being served, 0.000 in line.\n"
-      )
-    }
   })
 }
 
@@ -619,18 +486,6 @@ test "a station isn't counted twice in another case" with scenarios {
     input = warehouse + "Packing East,50,0.6\n"
     expect run_command("- --target 100", input: input)
       == complaint(2, "line 6: \"Packing East\" is listed twice")
-  })
-}
-
-test "a list in a file gets a row for each of 50 fleets" with scenarios {
-  with_tool(() => {
-    scenarios.write_file("warehouse.csv", warehouse)
-    stdout = warehouse_table + """
-
-      Recommended fleet: 12 robots, for 115.608 orders an hour.
-
-      """
-    expect run_command("warehouse.csv -t 115") == CommandResult { stdout }
   })
 }
 
