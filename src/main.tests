@@ -1,6 +1,9 @@
-// These tests run the real main on a simulated machine.
+// Runs the real main on a simulated machine. This file tests the options, and has the lists and
+// messages that the tests in tests/ share. Each file there is about one rule.
 import server/scenarios { CommandResult, run_command }
-import ./helpers { header, header_with, number }
+import ./helpers { header, header_with }
+
+with scenarios
 
 pub const floor_header = header_with("drive_seconds,benches")
 
@@ -99,18 +102,6 @@ pub const packing_floor_table = """
 pub type Zeros = Int where 0 <= it <= 60
 pub type Amount = Int where 0 <= it <= 3
 
-// Columns that the program has no use for. `#` stands for a number, since names can't repeat.
-table OtherColumn | cell: Str            | shown: Str {
-  unnamed         | ""                   | ""
-  only_spaces     | " \u{a0}"            | ""
-  padded          | "\tLast Checked # "  | "Last Checked #"
-  nearly_known    | "Benches#"           | "Benches#"
-  quoted          | "\"\"\"Süd\"\", #\"" | "\"Süd\", #"
-  with_controls   | "\"#\r\n\u{1b}[2J\"" | `#\x0d\x0a\x1b[2J`
-}
-
-type OtherColumns = List<(Amount, OtherColumn)> where it.size <= 6
-
 // The file "in" holds `two_stations`.
 pub fn with_tool(scene: fn()) {
   scenarios.run(main, autostart: false, files: [("in", two_stations)], scene)
@@ -126,7 +117,7 @@ pub fn with_column(list: Str, cells: [Str]) -> Text {
 // Returns a table's headings and the rows for its first few fleets.
 pub fn first_rows(whole: Str, fleets: Int) -> Text { "{whole.lines()[0..=fleets].join("\n")}\n" }
 
-fn complaint(exit_code: u8, message: Str) -> CommandResult {
+pub fn complaint(exit_code: u8, message: Str) -> CommandResult {
   CommandResult { exit_code, stderr: "fleet-sizer: {message}\n" }
 }
 
@@ -151,17 +142,32 @@ fn refusal(busiest: Str, capacity: Str) -> Text {
 }
 
 // Adds the line on ignored columns to a run's messages.
-fn ignoring(names: Str, run: CommandResult) -> CommandResult {
+pub fn ignoring(names: Str, run: CommandResult) -> CommandResult {
   CommandResult { ..run, stderr: "{run.stderr}fleet-sizer: ignored columns: {names}\n" }
 }
 
-test "50 fleets are tried by default" with scenarios {
+test "50 fleets are tried by default" {
   with_tool(() => {
     expect run_command("in -t 90") == run_command("in -t 90 -n 50")
   })
 }
 
-test "bad input exits with 2" with scenarios {
+test "--help describes the share" {
+  with_tool(() => {
+    expect run_command("--help").stdout.contains("a share of the busiest station's capacity")
+  })
+}
+
+test "a target that's neither form exits with 2" {
+  with_tool(() => {
+    message = "--target has to be a number above 0, such as 90.5, or a share such as 90%"
+    for target in ["0%", "%", "90 %", "90%%", "ninety", "0"] {
+      expect run_command("in --target '{target}'") == complaint(2, "{message} (see --help)")
+    }
+  })
+}
+
+test "bad input exits with 2" {
   with_tool(() => {
     expect run_command("x -t 90") == complaint(2, "\"x\": no such file or folder")
     expect run_command("- -t 90", input: "{header},1,1")
@@ -172,219 +178,5 @@ test "bad input exits with 2" with scenarios {
       expect refused.exit_code == 2
         and refused.stderr.contains("--target has to be a number above 0")
     }
-  })
-}
-
-test "half a bench exits with 2" with scenarios {
-  with_tool(() => {
-    input = header_with("benches") + "picking,8,3,2\npacking,50,1,2.5\n"
-    expect run_command("- --target 50", input: input)
-      == complaint(2, "line 3: benches has to be a whole number from 1 to 1000")
-  })
-}
-
-test "a target that's neither form exits with 2" with scenarios {
-  with_tool(() => {
-    message = "--target has to be a number above 0, such as 90.5, or a share such as 90%"
-    for target in ["0%", "%", "90 %", "90%%", "ninety", "0"] {
-      expect run_command("in --target '{target}'") == complaint(2, "{message} (see --help)")
-    }
-  })
-}
-
-test "--help describes the share" with scenarios {
-  with_tool(() => {
-    expect run_command("--help").stdout.contains("a share of the busiest station's capacity")
-  })
-}
-
-test "a misspelled column is named, after a recommendation" with scenarios {
-  with_tool(() => {
-    misspelled = packing_floor.replace("drive_seconds", "drive seconds")
-    input = with_column(misspelled, [" Note ", "", "new", ""])
-    stdout = """
-      robots  orders/hour  wait/order (s)  robots in line
-           1       27.692           0.000           0.000
-           2       55.058           0.769           0.011
-           3       82.037           1.647           0.037
-           4      108.552           2.654           0.080
-           5      116.301          24.769           0.800
-
-      Target: 108.000 orders an hour. The busiest station, "packing", has a capacity of 120.000 orders an hour.
-      Recommended fleet: 4 robots, for 108.552 orders an hour.
-      Robots on average: 0.000 driving, 3.919 being served, 0.080 in line.
-
-      """
-    expect run_command("- --target 90% --max-fleet 5", input: input)
-      == ignoring(`"drive seconds", "Note"`, CommandResult { stdout })
-  })
-}
-
-test "a misspelled column is named after a refusal, but one with no name isn't" with scenarios {
-  with_tool(() => {
-    input = """
-      station,service_seconds,visits_per_order,,drive_seconds,bench,
-      storage,0,2,,105,,
-      packing,120,1,,30,4,
-      label,10,1,,,,
-
-      """
-    expect run_command("- --target 100 --max-fleet 14", input: input)
-      == ignoring(`"bench"`, beyond_capacity("packing", "30.000"))
-  })
-}
-
-test "other columns are all named, last and in order, and change nothing else" (
-  others: OtherColumns,
-) with scenarios {
-  known = [("Station", "pack"), (" service_seconds", "30"), ("VISITS_PER_ORDER", "1")]
-  var names = List<Text>(), cells = List<Text>(), shown = List<Text>()
-  for place in 0..=known.size {
-    for at, (wanted_place, other) in others {
-      if wanted_place != place { continue }
-      names.push(other.cell.replace("#", "{at}"))
-      cells.push("7")
-      if not other.shown.is_empty() { shown.push("\"{other.shown.replace("#", "{at}")}\"") }
-    }
-
-    if known.get(place) is some((name, cell)) {
-      names.push(name)
-      cells.push(cell)
-    }
-  }
-
-  input = "{names.join(",")},drive_seconds,benches\n{cells.join(",")},30,1\n"
-  with_tool(() => {
-    for (target, exit_code) in [("60", 0), ("50%", 0), ("119", 1), ("99%", 1), ("120", 3)] {
-      plain = run_command("- -t {target} -n 2", input: "{floor_header}pack,30,1,30,1\n")
-      expect plain.exit_code == exit_code and not plain.stderr.contains("ignored")
-      expect run_command("- -t {target} -n 2", input: input)
-        == if shown.is_empty() { plain } else { ignoring(shown.join(", "), plain) }
-    }
-
-    expect run_command("- -t 60", input: input + "short").stderr.lines().size == 1
-  })
-}
-
-test "ditto marks don't swallow a station" with scenarios {
-  with_tool(() => {
-    last_column = """
-      station,service_seconds,visits_per_order,note
-      picking,8,3,measured in May
-      packing west,55,0.4,"
-      packing east,50,0.6,"
-      charger,300,0.02,
-
-      """
-    expect run_command("- --target 130", input: last_column)
-      == complaint(2, "line 3: a lone quote mark joins this line to the next")
-
-    middle_column = """
-      station,note,service_seconds,visits_per_order
-      picking,measured in May,8,3
-      charger,,300,0.02
-      packing east," ,50,0.6
-      packing west,",55,0.4
-
-      """
-    expect run_command("- --target 100", input: middle_column.replace("\n", "\r\n"))
-      == complaint(2, "line 4: a lone quote mark joins this line to the next")
-  })
-}
-
-test "a real note may have several lines, be a quote mark or begin with a comma" with scenarios {
-  with_tool(() => {
-    notes = ["note", "\"measured in May,\nand again in June\"", `""""`, `", roughly"`, ""]
-    input = with_column(warehouse.replace("packing east", "Packing East"), notes)
-    stdout = first_rows(warehouse_table, 5) + """
-
-      Target: 108.000 orders an hour. The busiest station, "Packing East", has a capacity of 120.000 orders an hour.
-
-      """
-    expect run_command("- --target 90% --max-fleet 5", input: input)
-      == ignoring(`"note"`, falls_short(5, "98.363", stdout))
-  })
-}
-
-test "zero-width spaces don't hide a column, or make a name" with scenarios {
-  with_tool(() => {
-    input = header_with("drive_seconds\u{200b}, \u{2060}benches")
-      + "storage,0,2,105\u{feff},\u{200b}\n\u{200b}\npacking\u{2060} ,120,1,30,4\nlabel,10,1,,\n"
-    stdout = first_rows(packing_floor_table, 13) + """
-
-      Target: 108.000 orders an hour. The busiest station, "packing", has a capacity of 120.000 orders an hour.
-      Recommended fleet: 13 robots, for 108.785 orders an hour.
-      Robots on average: 7.252 driving, 3.928 being served, 1.819 in line.
-
-      """
-    expect run_command("- --target 90% --max-fleet 13", input: input) == CommandResult { stdout }
-    expect run_command("- --target 100", input: "{header}picking,8,3\n\u{200b},50,0.6\n")
-      == complaint(2, "line 3: the station has no name")
-  })
-}
-
-test "a station isn't counted twice in another case" with scenarios {
-  with_tool(() => {
-    input = warehouse + "Packing East,50,0.6\n"
-    expect run_command("- --target 100", input: input)
-      == complaint(2, "line 6: \"Packing East\" is listed twice")
-  })
-}
-
-test "a row of only joiners is blank, though a joiner can be a name" with scenarios {
-  with_tool(() => {
-    input = "\u{feff},,\r\nVisits_per_order,BENCHES, Station ,service_seconds\r\n"
-      + " .5 ,2.0,\"pack, east\",47\r\n\r\n\u{200c},\u{200d}\r\n1,,\u{200c},11\r\n,,,\r\n"
-    stdout = """
-      robots  orders/hour  wait/order (s)  robots in line
-           1      104.347           0.000           0.000
-           2      189.437           3.507           0.184
-           3      225.724          13.345           0.836
-           4      245.803          24.083           1.644
-
-      Target: 168.510 orders an hour. The busiest station, "pack, east", has a capacity of 306.382 orders an hour.
-      Recommended fleet: 2 robots, for 189.437 orders an hour.
-      Robots on average: 0.000 driving, 1.815 being served, 0.184 in line.
-
-      """
-    expect run_command("- -t 55% -n 4", input: input) == CommandResult { stdout }
-  })
-}
-
-test "the first missing column is named, and the ignored ones aren't" with scenarios {
-  with_tool(() => {
-    expect run_command("- -t 50", input: "visits,station,service seconds\n3,picking,8\n")
-      == complaint(2, "the header has no column named service_seconds")
-  })
-}
-
-test "even an ignored column can't be repeated" with scenarios {
-  with_tool(() => {
-    input = header_with("Note, note") + "picking,8,3,a,b\n"
-    expect run_command("- -t 50", input: input)
-      == complaint(2, "two columns have the same name, on line 1")
-  })
-}
-
-test "a decimal comma makes a cell too many" with scenarios {
-  with_tool(() => {
-    expect run_command("- -t 50", input: "{header}picking,8,3\npacking,50,0,6\n")
-      == complaint(2, "a row has a different number of cells than the header, on line 3")
-  })
-}
-
-test "a bad drive is reported before bad benches, whatever the columns' order" with scenarios {
-  with_tool(() => {
-    input = "benches,drive_seconds,{header}2,30,picking,8,3\n0,far,closed,0,0\n"
-    expect run_command("- -t 50", input: input)
-      == complaint(2, "line 3: drive_seconds has to be a number such as 12 or 0.25")
-  })
-}
-
-test "a list with driving and no work exits with 2" with scenarios {
-  with_tool(() => {
-    input = header_with("drive_seconds") + "storage,0,2,105\nclosed,900,0,\n"
-    expect run_command("- -t 50", input: input)
-      == complaint(2, "no station has both a service time and visits above 0")
   })
 }
