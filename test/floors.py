@@ -2,17 +2,21 @@
 """Compares the built program with mean value analysis, on floors with driving and benches.
 
 As in reference.py, no weight is ever totaled. With benches the method is unstable in rounded
-arithmetic, so this one runs in exact fractions.
+arithmetic, so this one runs in exact fractions. The two share no arithmetic, so that one slip can't
+be in both.
 """
-import os
 import random
-import subprocess
 from collections import namedtuple
 from decimal import Decimal
 from fractions import Fraction
 
+import sizer
+
 Station = namedtuple("Station", "service visits drive benches")
 Row = namedtuple("Row", "fleet throughput wait driving being_served in_line")
+
+# `restated` is the lines that the program should print about the target, under the table.
+Target = namedtuple("Target", "typed orders_per_hour restated")
 
 
 def demand(station):
@@ -47,6 +51,26 @@ def mean_value_analysis(working, drive, largest_fleet):
         yield Row(fleet, 3600 * per_second, in_line / per_second, driving, being_served, in_line)
 
 
+class Floor:
+    """A list in which some station is working, with the exact figures for each fleet."""
+
+    def __init__(self, stations, largest_fleet):
+        working = [station for station in stations if demand(station) > 0]
+        drive = sum(Fraction(station.drive) * Fraction(station.visits) for station in stations)
+        busiest = min(working, key=capacity)
+        self.stations = stations
+        self.rows = list(mean_value_analysis(working, drive, largest_fleet))
+        self.capacity = capacity(busiest)
+        self.reaches_capacity = len(working) == 1 and drive == 0
+        self.busiest_name = f"s{stations.index(busiest)}"
+
+    def can_meet(self, rate):
+        return rate < self.capacity or (rate == self.capacity and self.reaches_capacity)
+
+    def bottleneck(self):
+        return f'"{self.busiest_name}", has a capacity of {figure(self.capacity)} orders an hour'
+
+
 def figure(number):
     whole, thousandths = divmod(int(number * 1000), 1000)
     return f"{whole}.{thousandths:03}"
@@ -69,75 +93,71 @@ def draw_station(rng):
     )
 
 
-def draw_share(rng, reached):
-    """`reached` is the part of the capacity that one of the fleets reaches."""
+def draw_floors(rng, tries):
+    for _ in range(tries):
+        station_count, largest_fleet = rng.randint(1, 7), rng.randint(1, 30)
+        stations = [draw_station(rng) for _ in range(station_count)]
+        if any(demand(station) > 0 for station in stations):
+            yield Floor(stations, largest_fleet)
+
+
+def draw_rate(rng, floor):
+    reached = rng.choice(floor.rows).throughput
+    typed = figure(rng.choice([floor.capacity, floor.capacity + 1, floor.capacity / 2, reached]))
+    return Target(typed, Fraction(typed), restated=[])
+
+
+def draw_share(rng, floor):
+    reached = rng.choice(floor.rows).throughput / floor.capacity
     shares = ["100", "100.001", "50", decimal(rng, 100, 2), figure(100 * reached)]
-    return rng.choice([share for share in shares if Fraction(share) > 0])
+    percent = rng.choice([share for share in shares if Fraction(share) > 0])
+    rate = floor.capacity * Fraction(percent) / 100
+    line = f"Target: {figure(rate)} orders an hour. The busiest station, {floor.bottleneck()}."
+    return Target(f"{percent}%", rate, restated=[line])
 
 
-def check(rng, station_count, largest_fleet, is_share=False):
-    stations = [draw_station(rng) for _ in range(station_count)]
-    working = [station for station in stations if demand(station) > 0]
-    if not working:
-        return None
+def check_refusal(run, floor, target):
+    assert (run.exit_code, run.stdout) == (3, ""), run
+    assert floor.bottleneck() in run.stderr, run
+    assert ("never reach" in run.stderr) == (target.orders_per_hour == floor.capacity), run
 
-    drive = sum(Fraction(station.drive) * Fraction(station.visits) for station in stations)
-    rows = list(mean_value_analysis(working, drive, largest_fleet))
-    busiest = min(working, key=capacity)
-    limit = capacity(busiest)
-    if is_share:
-        percent = draw_share(rng, rng.choice(rows).throughput / limit)
-        typed, target = f"{percent}%", limit * Fraction(percent) / 100
-    else:
-        typed = figure(rng.choice([limit, limit + 1, limit / 2, rng.choice(rows).throughput]))
-        target = Fraction(typed)
 
-    listing = "station,service_seconds,visits_per_order,drive_seconds,benches\n" + "".join(
-        f"s{index},{','.join(map(str, station))}\n" for index, station in enumerate(stations)
-    )
-    command = [os.environ["PROGRAM"], "-", f"--target={typed}", f"--max-fleet={largest_fleet}"]
-    run = subprocess.run(command, input=listing, capture_output=True, text=True)
-    case = f"{command} on\n{listing}"
-
-    if target > limit or (target == limit and (len(working) > 1 or drive > 0)):
-        assert (run.returncode, run.stdout) == (3, ""), case
-        blame = f'"s{stations.index(busiest)}", has a capacity of {figure(limit)} '
-        assert blame in run.stderr, case
-        assert ("never reach" in run.stderr) == (target == limit), case
-        return run.returncode
-
-    table, _, verdict = run.stdout.partition("\n\n")
-    printed = [line.split() for line in table.splitlines()[1:]]
-    assert len(printed) == len(rows), case
-    for (fleet, throughput, *rest), row in zip(printed, rows):
+def check_table(run, floor):
+    assert len(run.table()) == len(floor.rows), run
+    for (fleet, throughput, *rest), row in zip(run.table(), floor.rows):
         # A throughput may be too high by 4e of itself, so one within that of 40 may show 40.000.
-        highest = row.throughput * (1 + Fraction(4 * (station_count + 3 * row.fleet), 2**64))
-        assert throughput in {figure(row.throughput), figure(highest)}, case
-        assert [fleet, *rest] == [str(row.fleet), waiting(row.wait), waiting(row.in_line)], case
+        highest = row.throughput * (1 + Fraction(4 * (len(floor.stations) + 3 * row.fleet), 2**64))
+        assert throughput in {figure(row.throughput), figure(highest)}, run
+        assert [fleet, *rest] == [str(row.fleet), waiting(row.wait), waiting(row.in_line)], run
 
-    if is_share:
-        restated, _, verdict = verdict.partition("\n")
-        assert restated == (
-            f"Target: {figure(target)} orders an hour. The busiest station, "
-            f'"s{stations.index(busiest)}", has a capacity of {figure(limit)} orders an hour.'
-        ), case
 
-    chosen = next((row for row in rows if row.throughput >= target), None)
+def check_verdict(run, floor, target):
+    chosen = next((row for row in floor.rows if row.throughput >= target.orders_per_hour), None)
     if chosen is None:
-        assert (run.returncode, verdict) == (1, ""), case
-        return run.returncode
+        assert (run.exit_code, run.closing_lines()) == (1, target.restated), run
+        return
 
-    recommendation, whereabouts = verdict.splitlines()
-    assert run.returncode == 0, case
-    assert recommendation.startswith(f"Recommended fleet: {chosen.fleet} robot"), case
+    *restated, recommendation, whereabouts = run.closing_lines()
+    assert (run.exit_code, restated) == (0, target.restated), run
+    assert recommendation.startswith(f"Recommended fleet: {chosen.fleet} robot"), run
     assert whereabouts == (
         f"Robots on average: {waiting(chosen.driving)} driving, "
         f"{waiting(chosen.being_served)} being served, {waiting(chosen.in_line)} in line."
-    ), case
-    return run.returncode
+    ), run
+
+
+def check(floor, target):
+    listing = sizer.listing(sizer.FLOOR_COLUMNS, floor.stations)
+    run = sizer.run(listing, sizer.options(target.typed, len(floor.rows)))
+    if floor.can_meet(target.orders_per_hour):
+        check_table(run, floor)
+        check_verdict(run, floor, target)
+    else:
+        check_refusal(run, floor, target)
+    return run.exit_code
 
 
 rng = random.Random(1)
-for is_share in [False, True]:
-    exit_codes = {check(rng, rng.randint(1, 7), rng.randint(1, 30), is_share) for _ in range(400)}
-    assert exit_codes >= {0, 1, 3}
+for draw_target in [draw_rate, draw_share]:
+    exit_codes = {check(floor, draw_target(rng, floor)) for floor in draw_floors(rng, 400)}
+    assert exit_codes == {0, 1, 3}

@@ -4,10 +4,10 @@
 That method reaches the same figures without ever totaling a weight, so it shares neither the
 recurrence nor the arithmetic.
 """
-import os
 import random
-import subprocess
 from decimal import ROUND_DOWN, Decimal, getcontext
+
+import sizer
 
 getcontext().prec = 60
 
@@ -39,32 +39,25 @@ def check(rng, station_count, largest_fleet):
     ]
     demands = [seconds * visits for seconds, visits in stations]
     target = round(3600 / max(demands) * rng.randint(30, 110) / 100, 3)
-    listing = "station,service_seconds,visits_per_order\n" + "".join(
-        f"s{index},{seconds},{visits}\n" for index, (seconds, visits) in enumerate(stations)
-    )
-    command = [os.environ["PROGRAM"], "-", f"--target={target}", f"--max-fleet={largest_fleet}"]
-    run = subprocess.run(command, input=listing, capture_output=True, text=True)
-    case = f"{command} on\n{listing}"
+    run = sizer.run(sizer.listing(sizer.COLUMNS, stations), sizer.options(target, largest_fleet))
 
     # Two stations or more are working, so the capacity itself is out of reach too.
     if target * max(demands) >= 3600:
-        assert (run.returncode, run.stdout) == (3, ""), case
-        assert f'"s{demands.index(max(demands))}"' in run.stderr, case
-        assert ("never reach" in run.stderr) == (target * max(demands) == 3600), case
-        return run.returncode
+        assert (run.exit_code, run.stdout) == (3, ""), run
+        assert f'"s{demands.index(max(demands))}"' in run.stderr, run
+        assert ("never reach" in run.stderr) == (target * max(demands) == 3600), run
+        return run.exit_code
 
     rows = list(enumerate(mean_value_analysis(demands, largest_fleet), start=1))
-    table, _, verdict = run.stdout.partition("\n\n")
-    printed = [line.split() for line in table.splitlines()[1:]]
-    assert printed == [printed_row(fleet, *row) for fleet, row in rows], case
+    assert run.table() == [printed_row(fleet, *row) for fleet, row in rows], run
 
     enough = [fleet for fleet, (throughput, _, _) in rows if throughput >= target]
     if enough:
-        assert run.returncode == 0, case
-        assert verdict.startswith(f"Recommended fleet: {enough[0]:,} robot"), case
+        assert run.exit_code == 0, run
+        assert run.closing_lines()[0].startswith(f"Recommended fleet: {enough[0]:,} robot"), run
     else:
-        assert (run.returncode, verdict) == (1, ""), case
-    return run.returncode
+        assert (run.exit_code, run.closing_lines()) == (1, []), run
+    return run.exit_code
 
 
 rng = random.Random(1)
