@@ -4,24 +4,29 @@
 Each run is compared with a tiny one. The system reports no child as smaller than the Python that
 started it, which is about 14 MB, so the runs are large enough for a mistake to show above that.
 """
+import itertools
 import os
 import sys
 
+import sizer
+
 BYTES_PER_FLEET_SIZE = 16
 BYTES_PER_STATION = 512
-SLACK = 4 << 20  # Memory may be handed out in pages of 2 MB.
+SLACK = 3 << 20  # Memory may be handed out in pages of 2 MB.
 
 
 def peak_bytes(stations, largest_fleet, benches=None):
+    """Doesn't use `sizer.run`, which would make this Python larger by the size of the list."""
+    if benches:
+        columns, station = sizer.FLOOR_COLUMNS, (14.4, 2, 7.5, benches)
+    else:
+        columns, station = sizer.COLUMNS, (14.4, 2)
     with open("stations.csv", "w") as listing:
-        columns, cells = (",drive_seconds,benches", f",7.5,{benches}") if benches else ("", "")
-        listing.write(f"station,service_seconds,visits_per_order{columns}\n")
-        listing.writelines(f"s{index},14.4,2{cells}\n" for index in range(stations))
+        listing.writelines(sizer.lines_of(columns, itertools.repeat(station, stations)))
 
-    program = os.environ["PROGRAM"]
-    command = [program, "stations.csv", "--target=0.0001", f"--max-fleet={largest_fleet}"]
+    command = sizer.command("stations.csv", sizer.options("0.0001", largest_fleet))
     discard_output = (os.POSIX_SPAWN_OPEN, 1, os.devnull, os.O_WRONLY, 0)
-    child = os.posix_spawn(program, command, os.environ, file_actions=[discard_output])
+    child = os.posix_spawn(command[0], command, os.environ, file_actions=[discard_output])
     _, status, usage = os.wait4(child, 0)
     assert status == 0, f"{command} ended with status {status}"
     return usage.ru_maxrss * (1 if sys.platform == "darwin" else 1024)
