@@ -21,12 +21,12 @@ class Run(namedtuple("Run", "command listing exit_code stdout stderr cpu_seconds
         _, _, closing = self.stdout.partition("\n\n")
         return closing.splitlines()
 
-    def __str__(self):
-        return f"{self.command} exited with {self.exit_code}: {self.stderr}on\n{self.listing[:2000]}"
+    def __repr__(self):
+        return f"{self.command} exited with {self.exit_code} on\n{self.listing[:2000]}{self.stderr}"
 
 
 def lines_of(columns, stations):
-    """Yields a list's lines. Each station is its cells after the name, which is s0, s1 and so on."""
+    """Yields a list's lines. A station is given as its cells after the name: s0, s1 and so on."""
     yield f"{columns}\n"
     for index, cells in enumerate(stations):
         yield f"s{index},{','.join(map(str, cells))}\n"
