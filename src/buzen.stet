@@ -155,6 +155,7 @@ fn add_load(edit by_fleet: [Float], load: Load, demand: Float, exact: ProofOnly<
 
   var factors = List<Float>(), by_ahead = List.filled(benches, softfloat.zero)
   for ahead in 0..benches {
+    // With `div_whole` here, the loop that's inlined below runs about 1% more instructions.
     factor = Float.nearest(load.demand.div(Fraction.whole(u64(ahead + 1))))
     factors.push(factor)
   }
@@ -239,7 +240,7 @@ pub fn Totals.orders_per_hour(self, fleet: Fleet) -> Fraction {
   claim result.value().is_within(4 * roundings(@exact, fleet), @exact.orders_per_hour(fleet))
 
   estimate = seconds_per_hour.div(@seconds_between_orders(fleet))
-  factor = headroom(@station_count + 3 * fleet)
+  factor = headroom(@rounding_count(fleet))
   proof headroom_covers_the_error(
     estimate.value(),
     roundings(@exact, fleet),
@@ -247,6 +248,14 @@ pub fn Totals.orders_per_hour(self, fleet: Fleet) -> Fraction {
     factor.value(),
   )
   estimate.mul(factor)
+}
+
+// The most times that a weight was rounded on its way into this fleet's total. It's kept apart from
+// `roundings`, which the claims use to check it.
+fn Totals.rounding_count(self, fleet: Fleet) -> Int {
+  claim result == roundings(@exact, fleet)
+
+  @station_count + 3 * fleet
 }
 
 // A ratio of two totals loses at most one part in 2^63 for each rounding of one of them. Returns
@@ -277,7 +286,7 @@ pub fn Totals.wait_seconds(self, fleet: Fleet) -> Fraction {
   // If nobody waits, the two times still differ by their rounding, in either direction. So a
   // difference that rounding could explain isn't a wait.
   in_fleet = @order_seconds(fleet)
-  noise = headroom(2 * (@station_count + 3 * fleet))
+  noise = headroom(2 * @rounding_count(fleet))
   longest_alone = @alone.mul(noise)
   proof headroom_covers_a_lone_robot(@exact, fleet, @alone.value(), in_fleet.value(), noise.value())
   if not in_fleet.exceeds(longest_alone) {

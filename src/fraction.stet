@@ -1,6 +1,6 @@
 // Exact fractions that aren't negative. They hold what the planner typed, so that no rounding
 // decides whether a target is refused, and they turn the floats' totals back into decimals.
-import big { Nat }
+import big { Nat, NatDivision }
 import system
 import ./rational { Rational }
 
@@ -36,6 +36,12 @@ pub fn Fraction.parse(text: Str) -> Fraction? {
 }
 
 fn power_of_ten(exponent: Size) -> Nat { Nat.from_u64(10).pow(exponent) }
+
+fn divide(dividend: Nat, denominator: Nat) -> NatDivision {
+  proved require denominator.value() > 0
+
+  dividend.div_rem(denominator) else panic("a denominator isn't 0")
+}
 
 pub fn Fraction.is_zero(self) -> Bool { @numerator.is_zero() }
 
@@ -75,7 +81,7 @@ pub fn Fraction.add(self, other: Fraction) -> Fraction {
 
   is_finer = @denominator.compare(other.denominator) > 0
   (fine, coarse) = if is_finer { (self, other) } else { (other, self) }
-  division = fine.denominator.div_rem(coarse.denominator) else panic("a denominator isn't 0")
+  division = divide(fine.denominator, coarse.denominator)
   if division.remainder.is_zero() {
     return Fraction {
       ..fine,
@@ -144,7 +150,7 @@ pub proof fn powers_of_two_agree(exponent: Int) { claim big.power(2, exponent) =
 
 // Returns none if the fraction isn't a whole number, or is too large.
 pub fn Fraction.to_u64(self) -> u64? {
-  division = @numerator.div_rem(@denominator) else panic("a denominator isn't 0")
+  division = divide(@numerator, @denominator)
   if division.remainder.is_zero() { division.quotient.to_u64() } else { none }
 }
 
@@ -159,7 +165,7 @@ pub spec fn Fraction.rounds_to(self, scale: Int, whole: Int) -> Bool {
 pub fn Fraction.nearest_whole(self) -> Nat {
   claim @rounds_to(1, result.value())
 
-  division = @numerator.div_rem(@denominator) else panic("a denominator isn't 0")
+  division = divide(@numerator, @denominator)
   versus_half = division.remainder.shl(1).compare(@denominator)
   rounds_up = versus_half > 0 or (versus_half == 0 and division.quotient.is_odd())
   if rounds_up { division.quotient.add(Nat.from_u64(1)) } else { division.quotient }
@@ -180,7 +186,7 @@ pub fn Fraction.truncated_text(self, places: Size) -> Text {
   require places > 0
 
   scaled = @numerator.mul(power_of_ten(places))
-  division = scaled.div_rem(@denominator) else panic("a denominator isn't 0")
+  division = divide(scaled, @denominator)
   digits = division.quotient.decimal().pad_start(places + 1, '0')
   point = digits.size - places
   "{digits[..point]}.{digits[point..]}"

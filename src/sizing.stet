@@ -49,13 +49,18 @@ spec fn model_of(warehouse: [Station]) -> Model {
 }
 
 spec fn is_busier(a: Station, b: Station) -> Bool {
-  seconds(a) * bench_orders(b) > seconds(b) * bench_orders(a)
+  not bench_demand_of(a).is_at_most(bench_demand_of(b))
 }
 
 // Whether an hour's orders would give each of the station's benches more than an hour's work.
 spec fn is_overloaded(station: Station, target: Fraction) -> Bool {
-  target.numerator.value() * seconds(station)
-    > 3600 * bench_orders(station) * target.denominator.value()
+  not target.value().times(bench_demand_of(station)).is_at_most(Rational.whole(3600))
+}
+
+// Whether robots have nowhere to be but the one working station.
+spec fn is_alone(warehouse: [Station]) -> Bool {
+  warehouse.count(station => seconds(station) > 0) <= 1
+    and stations.driving_of(warehouse).numerator == 0
 }
 
 // How many hundredths of an hour each of the station's benches gives to an order.
@@ -108,20 +113,28 @@ pub fn check_capacity(warehouse: Stations, target: Fraction) {
   // This is why it's enough to check one station.
   prove every station in warehouse {
     if is_overloaded(station, target) { is_overloaded(busiest, target) }
+  } by {
+    busier_is_overloaded_too(station, busiest, target)
   }
 
   proof busiest_decides(warehouse, busiest, target.value())
 
   limit = capacity(busiest)
+  prove limit.value() == Rational.whole(3600).over(bench_demand_of(busiest))
   if limit.exceeds(target) { return }
   if target.exceeds(limit) { fail OutOfReach { busiest, is_beyond_capacity: true } }
 
   // Even a huge fleet is sometimes all driving or at another working station, which leaves the
   // busiest idle.
+  if can_be_elsewhere(warehouse) { fail OutOfReach { busiest, is_beyond_capacity: false } }
+}
+
+// Whether an order has any driving, or more than one station is working.
+fn can_be_elsewhere(warehouse: [Station]) -> Bool {
+  claim result == not is_alone(warehouse)
+
   working_count = warehouse.count(station => not station.demand().is_zero())
-  if working_count > 1 or warehouse.any(station => station.has_driving()) {
-    fail OutOfReach { busiest, is_beyond_capacity: false }
-  }
+  working_count > 1 or warehouse.any(station => station.has_driving())
 }
 
 // Returns the throughput at which none of the station's benches is ever idle.

@@ -7,10 +7,8 @@ proof fn busiest_decides(warehouse: [Station], busiest: Station, target: Rationa
 
   spec exact = model_of(warehouse)
   spec limit = Rational.whole(3600).over(bench_demand_of(busiest))
-  spec is_alone = warehouse.count(station => seconds(station) > 0) <= 1
-    and stations.driving_of(warehouse).numerator == 0
   claim exact.can_meet(target)
-    == (not limit.is_at_most(target) or (is_alone and target.is_at_most(limit)))
+    == (not limit.is_at_most(target) or (is_alone(warehouse) and target.is_at_most(limit)))
 
   position = warehouse.find(busiest) else return
   most = exact.stations[position].per_bench()
@@ -30,6 +28,17 @@ proof fn busiest_decides(warehouse: [Station], busiest: Station, target: Rationa
   model.capacity_decides(exact, position, target)
   capacity = Rational.whole(3600).over(exact.seconds(most))
   same_value_compares_alike(capacity, limit, target)
+}
+
+proof fn busier_is_overloaded_too(station: Station, busier: Station, target: Fraction) {
+  require not is_busier(station, busier)
+  claim if is_overloaded(station, target) { is_overloaded(busier, target) }
+
+  rational.at_most_is_transitive(
+    target.value().times(bench_demand_of(station)),
+    target.value().times(bench_demand_of(busier)),
+    Rational.whole(3600),
+  )
 }
 
 proof fn benches_share_the_demand(exact: Model, at: Int, typed: Station) {

@@ -40,10 +40,9 @@ proof fn more_orders_get_no_smaller_fleet(totals: Totals, low: Fraction, high: F
 pub proof fn shares_run_up_to_100(warehouse: Stations, percent: Fraction) {
   spec rate = goal(warehouse, :share(percent)).orders_per_hour
   spec whole = Rational.whole(100)
-  spec is_alone = warehouse.count(station => seconds(station) > 0) <= 1
-    and stations.driving_of(warehouse).numerator == 0
   claim model_of(warehouse).can_meet(rate.value())
-    == (not whole.is_at_most(percent.value()) or (is_alone and percent.value().is_at_most(whole)))
+    == (not whole.is_at_most(percent.value())
+      or (is_alone(warehouse) and percent.value().is_at_most(whole)))
 
   busiest = goal(warehouse, :share(percent)).share_of else return
   busiest_decides(warehouse, busiest, rate.value())
