@@ -190,8 +190,10 @@ inline fn add_station(
   claim never allocates
 
   for fleet, edit total in by_fleet {
-    // The smaller fleets' totals have the new station, and `by_ahead` is for the last of them.
+    // The smaller fleets' totals have the new station.
     invariant every done in 0..fleet { is_total_of(by_fleet[done], exact, done) }
+
+    // The prover can find this by itself, but it's what says which fleet `by_ahead` is for.
     invariant are_totals_behind(by_ahead, exact, fleet - 1, by_fleet.size - 1)
 
     spec before = by_ahead

@@ -28,13 +28,6 @@ spec fn Model.ticks_in(self, amount: Amount) -> Int {
   }
 }
 
-pub proof fn service_splits(exact: Model) {
-  require exact.stations.size > 0
-
-  spec last = exact.stations.size - 1
-  claim exact.service() == exact.first(last).service() + exact.stations[last].demand()
-}
-
 // This is Little's law. The second term is for the benches that the robots ahead are using.
 proof fn weighted_sum_is_a_total(exact: Model, amount: Amount, robots: Int, ahead: Int) {
   require robots >= 0, ahead >= 0, amount is not :one, amount is not :in_line

@@ -17,7 +17,6 @@ pub proof fn capacity_decides(exact: Model, busiest: Int, target: Rational) {
   claim exact.can_meet(target)
     == (not capacity.is_at_most(target) or (is_alone and target.is_at_most(capacity)))
 
-  lone_station_has_all_the_work(exact, busiest)
   if not capacity.is_at_most(target) {
     large_fleet_meets(exact, busiest, target)
   } else if is_alone and target.is_at_most(capacity) {
@@ -27,15 +26,6 @@ pub proof fn capacity_decides(exact: Model, busiest: Int, target: Rational) {
       fleet_misses(exact, busiest, target, fleet.robots)
     }
   }
-}
-
-proof fn lone_station_has_all_the_work(exact: Model, station: Int) {
-  require 0 <= station < exact.stations.size, exact.stations[station].demand() > 0
-
-  spec demand = exact.stations[station].demand()
-  spec is_alone = exact.stations.count(each => each.demand() > 0) <= 1
-  claim exact.service() >= demand, is_alone == (exact.service() == demand)
-  claim if is_alone { exact.has_benches_for(exact.stations[station].benches) }
 }
 
 // With a robot for each bench and nowhere else to be, a lone station's benches are never idle.

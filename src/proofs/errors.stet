@@ -20,11 +20,6 @@ pub proof fn error_may_grow(a: Rational, j: Int, b: Rational, k: Int) {
   claim a.is_within(k, b)
 }
 
-pub proof fn error_keeps_sign(a: Rational, k: Int, exact: Rational) {
-  require a.is_within(k, exact), k < 1 << 64, exact.numerator > 0
-  claim a.numerator > 0
-}
-
 pub proof fn error_of_sum(a: Rational, b: Rational, k: Int, exact_a: Rational, exact_b: Rational) {
   require a.is_within(k, exact_a), b.is_within(k, exact_b)
   claim a.plus(b).is_within(k, exact_a.plus(exact_b))

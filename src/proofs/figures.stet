@@ -248,11 +248,4 @@ proof fn parts_add_up(
   model.driving_and_service_add_up(exact, fleet)
   rational.errors_add_up(both, 3 * error, exact_driving.plus(exact_served), 0, rest)
   rational.error_of_sum(line, both, 3 * error, line, rest)
-  rational.errors_add_up(
-    line.plus(both),
-    3 * error,
-    line.plus(rest),
-    12 * error,
-    Rational.whole(fleet),
-  )
 }

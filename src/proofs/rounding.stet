@@ -31,6 +31,7 @@ proof fn neighbors_are_apart(float: Float, other: Float, unit: Int) {
   // The one with the higher exponent has a last place that's at least twice as large.
   other_place = pow2(other.exponent - unit)
   if other.exponent > float.exponent {
+    // The prover only needs the second case, but the argument has both.
     prove other_place >= 2 * last_place
   } else if other.exponent < float.exponent {
     prove last_place >= 2 * other_place
