@@ -93,8 +93,8 @@ fn rate(orders_per_hour: Fraction) -> Text { "{figure(orders_per_hour)} orders a
 // Rounds down, so that a fleet or a station never seems to meet a target that it misses.
 fn figure(number: Fraction) -> Text { number.truncated_text(printed_places) }
 
-// The floats' rounding could make a wait of exactly 96 come out as 95.999…
-fn without_noise(waiting: Fraction) -> Fraction { waiting.rounded(9) }
+// The floats' rounding could make an average of exactly 96 come out as 95.999…
+fn without_noise(average: Fraction) -> Fraction { average.rounded(9) }
 
 fn aligned(cells: [Text], widths: [Int]) -> Text {
   require cells.size == widths.size

@@ -168,7 +168,7 @@ pub proof fn robots_add_up_to_the_fleet(exact: Model, robots: Int) {
 
 // An order's time is its wait plus a lone robot's time, and a robot that isn't in line is busy with
 // the latter.
-pub proof fn waiting_and_service_add_up(exact: Model, robots: Int) {
+pub proof fn wait_and_lone_time_add_up(exact: Model, robots: Int) {
   require exact.has_work(), robots >= 1
 
   spec alone = exact.order_seconds(1)

@@ -84,7 +84,7 @@ proof fn lost_wait_is_small(exact: Model, fleet: Int, longest: Rational, in_flee
   claim no_wait.plus(alone).is_within(8 * error, whole)
   claim no_wait.is_within_at_scale(8 * error, exact.wait_seconds(fleet), whole)
 
-  model.waiting_and_service_add_up(exact, fleet)
+  model.wait_and_lone_time_add_up(exact, fleet)
   rational.part_is_at_most_whole(exact.wait_seconds(fleet), alone, whole)
   if whole.is_at_most(longest) {
     rational.between_is_within(6 * error, alone, whole, longest)
@@ -113,13 +113,13 @@ proof fn wait_is_accurate(
   claim wait.plus(exact.order_seconds(1)).is_within(4 * error, exact.order_seconds(fleet))
   claim wait.is_within_at_scale(8 * error, exact.wait_seconds(fleet), exact.order_seconds(fleet))
 
-  (service, whole) = (exact.order_seconds(1), exact.order_seconds(fleet))
-  rational.error_may_grow(service, 2 * roundings(exact, 1), alone, 2 * error)
-  rational.error_of_sum(wait, service, 2 * error, wait, alone)
-  rational.errors_add_up(wait.plus(service), 2 * error, wait.plus(alone), 0, in_fleet)
-  rational.errors_add_up(wait.plus(service), 2 * error, in_fleet, 2 * error, whole)
-  model.waiting_and_service_add_up(exact, fleet)
-  rational.error_of_part(wait, 4 * error, exact.wait_seconds(fleet), service, whole)
+  (exact_alone, whole) = (exact.order_seconds(1), exact.order_seconds(fleet))
+  rational.error_may_grow(exact_alone, 2 * roundings(exact, 1), alone, 2 * error)
+  rational.error_of_sum(wait, exact_alone, 2 * error, wait, alone)
+  rational.errors_add_up(wait.plus(exact_alone), 2 * error, wait.plus(alone), 0, in_fleet)
+  rational.errors_add_up(wait.plus(exact_alone), 2 * error, in_fleet, 2 * error, whole)
+  model.wait_and_lone_time_add_up(exact, fleet)
+  rational.error_of_part(wait, 4 * error, exact.wait_seconds(fleet), exact_alone, whole)
 }
 
 // How many robots are driving or being served.
@@ -152,7 +152,7 @@ proof fn line_is_accurate(exact: Model, fleet: Int, wait: Rational, pace: Ration
     exact.seconds_between_orders(fleet),
     error,
   )
-  model.waiting_and_service_add_up(exact, fleet)
+  model.wait_and_lone_time_add_up(exact, fleet)
   if wait.numerator == 0 {
     rational.error_may_grow(line.plus(rest), 12 * error, robots, 16 * error)
     rational.error_of_lost_part(line, 16 * error, exact_line, rest, robots)
@@ -165,7 +165,7 @@ proof fn robots_add_up(
   fleet: Int,
   wait: Rational,
   wait_error: Int,
-  service: Rational,
+  alone: Rational,
   pace: Rational,
   exact_pace: Rational,
   error: Int,
@@ -173,18 +173,18 @@ proof fn robots_add_up(
   require fleet >= 1, pace.numerator > 0, exact_pace.numerator > 0
 
   spec robots = Rational.whole(fleet)
-  spec counted = wait.over(pace).plus(service.over(exact_pace))
+  spec counted = wait.over(pace).plus(alone.over(exact_pace))
 
-  require wait.plus(service).is_within(wait_error, exact_pace.times(robots))
+  require wait.plus(alone).is_within(wait_error, exact_pace.times(robots))
   require pace.is_within(2 * error, exact_pace)
 
   claim counted.is_within(wait_error + 4 * error, robots)
 
-  (line, time, exact_time) = (wait.over(pace), wait.plus(service), exact_pace.times(robots))
+  (line, time, exact_time) = (wait.over(pace), wait.plus(alone), exact_pace.times(robots))
   time_error = wait_error + 2 * error
-  rational.error_of_quotient(service, 0, service, exact_pace, 2 * error, pace)
-  rational.error_of_sum(line, service.over(exact_pace), 2 * error, line, service.over(pace))
-  rational.errors_add_up(counted, 2 * error, line.plus(service.over(pace)), 0, time.over(pace))
+  rational.error_of_quotient(alone, 0, alone, exact_pace, 2 * error, pace)
+  rational.error_of_sum(line, alone.over(exact_pace), 2 * error, line, alone.over(pace))
+  rational.errors_add_up(counted, 2 * error, line.plus(alone.over(pace)), 0, time.over(pace))
   rational.error_of_quotient(time, wait_error, exact_time, pace, 2 * error, exact_pace)
   rational.errors_add_up(time.over(pace), time_error, exact_time.over(exact_pace), 0, robots)
   rational.errors_add_up(counted, 2 * error, time.over(pace), time_error, robots)

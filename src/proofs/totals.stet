@@ -133,17 +133,17 @@ proof fn error_of_driving_step(
   claim is_total_of(after, exact, fleet)
 
   robots = Rational.whole(fleet)
-  (share, exact_factor) = (drive.value().over(robots), exact.seconds(exact.drive).over(robots))
+  (quotient, exact_factor) = (drive.value().over(robots), exact.seconds(exact.drive).over(robots))
   exact_product = exact_factor.times(exact.total(fleet - 1))
   rational.error_of_quotient(drive.value(), 1, exact.seconds(exact.drive), robots, 0, robots)
   model.driving_follows_recurrence(exact, fleet)
   prove every factor: Float {
-    if softfloat.is_nearest_to(factor, share)
+    if softfloat.is_nearest_to(factor, quotient)
         and softfloat.is_nearest_product(after, factor, one_fewer) {
       is_total_of(after, exact, fleet)
     }
   } by {
-    softfloat.conversion_is_within_a_rounding(factor, share)
+    softfloat.conversion_is_within_a_rounding(factor, quotient)
     rational.error_of_product(
       factor.value(),
       2,
@@ -236,39 +236,39 @@ proof fn step_keeps_accuracy(
 proof fn error_of_step(
   after: Float,
   before: Float,
-  demand: Float,
+  factor: Float,
   one_fewer: Float,
   error: Int,
   exact_before: Rational,
-  exact_demand: Rational,
+  exact_factor: Rational,
   exact_fewer: Rational,
 ) {
-  require is_step(after, before, demand, one_fewer)
-  require before.value().is_within(error, exact_before), demand.value().is_within(1, exact_demand)
+  require is_step(after, before, factor, one_fewer)
+  require before.value().is_within(error, exact_before), factor.value().is_within(1, exact_factor)
   require one_fewer.value().is_within(error - 2, exact_fewer)
     or (one_fewer.is_zero() and exact_fewer.numerator == 0)
 
-  spec exact_product = exact_demand.times(exact_fewer)
+  spec exact_product = exact_factor.times(exact_fewer)
   spec exact_sum = exact_before.plus(exact_product)
   claim after.value().is_within(error + 1, exact_sum)
 
   prove every product: Float {
-    if softfloat.is_nearest_product(product, demand, one_fewer)
+    if softfloat.is_nearest_product(product, factor, one_fewer)
         and softfloat.is_nearest_sum(after, before, product) {
       after.value().is_within(error + 1, exact_sum)
     }
   } by {
     if one_fewer.value().is_within(error - 2, exact_fewer) {
-      softfloat.product_is_within_a_rounding(product, demand, one_fewer)
+      softfloat.product_is_within_a_rounding(product, factor, one_fewer)
       rational.error_of_product(
-        demand.value(),
+        factor.value(),
         1,
-        exact_demand,
+        exact_factor,
         one_fewer.value(),
         error - 2,
         exact_fewer,
       )
-      unrounded = demand.value().times(one_fewer.value())
+      unrounded = factor.value().times(one_fewer.value())
       rational.errors_add_up(product.value(), 1, unrounded, error - 1, exact_product)
     }
 
