@@ -1,8 +1,24 @@
 # Robot fleet sizer
 
-Finds how many warehouse robots are worth buying. List your stations and give a target, and it prints
-the throughput and waiting for every fleet size, and recommends the smallest fleet that meets the
-target.
+This command finds how many warehouse robots are worth buying. Beyond some point, more robots only
+lengthen the lines at the stations. You list your stations and give a target in orders an hour. It
+prints the throughput and the waiting for every fleet size, and recommends the smallest fleet that
+meets the target.
+
+## Sizing a fleet
+List the stations in a CSV file, with the seconds that each takes to serve a robot, and how often an
+average order visits it. This is examples/warehouse.csv, where 6 orders in 10 spend 50 seconds at
+packing east:
+
+```text
+station,service_seconds,visits_per_order
+picking,8,3
+packing east,50,0.6
+packing west,55,0.4
+charger,300,0.02
+```
+
+Build the program, and ask for 100 orders an hour from up to 8 robots:
 
     stet build -o tmp/fleet-sizer
     tmp/fleet-sizer examples/warehouse.csv --target 100 --max-fleet 8
@@ -21,76 +37,19 @@ robots  orders/hour  wait/order (s)  robots in line
 Recommended fleet: 6 robots, for 103.164 orders an hour.
 ```
 
-`--target` is in orders an hour, or is a share of the capacity, such as `90%`. `--max-fleet` is 50
-by default. The wait is the time that an average order spends in all of its lines, without the
-service itself. The stations come from a CSV file, or from standard input with `-`:
+The wait is the time that an average order spends in all of its lines, without the service itself.
+`--max-fleet` is 50 by default. To read the list from standard input, give `-` for the file.
 
-```text
-station,service_seconds,visits_per_order
-picking,8,3
-packing east,50,0.6
-packing west,55,0.4
-charger,300,0.02
-```
-
-Here 6 orders in 10 spend 50 seconds at packing east, which makes it the busiest station, with a
-capacity of 120 orders an hour. A higher target is refused. So is exactly 120, which a fleet can
-approach but never reach. The capacity is only reached if just one station is working, with a
-service time and visits above 0, and an order has no driving. Then it takes a robot for each bench.
-
-Other columns are ignored, and a last line on standard error names them, so that a misspelled one
-shows. It changes neither the exit code nor standard output.
-
-```text
-fleet-sizer: ignored columns: "drive seconds", "Note"
-```
-
-A quoted cell, such as a note, may run over several lines. But it's refused if its text, after any
-spaces, begins with a comma or a line break, since that's how CSV reads a lone `"` that was meant as
-a ditto mark. The rule only looks at how the cell begins. So a real note that begins that way is
-refused too, and a stray quote mark with text after it, as in `"same`, still hides the rows up to a
-later cell that ends with one.
-
-| Exit code | Meaning |
-|-|-|
-| 0 | A fleet is recommended. |
-| 1 | No fleet up to `--max-fleet` meets the target. The table is still printed. |
-| 2 | The options or the list of stations can't be used. |
-| 3 | No fleet of any size could meet the target, and the message names the busiest station. |
-| 101 | Some output couldn't be written, whatever the verdict. That includes a closed pipe. |
-| 102 | Memory ran out. |
-
-## A share of the capacity
-To compare layouts, give `--target` a share, such as `90%` or `87.5%`. It stands for that many
-hundredths of the busiest station's capacity.
-
-    tmp/fleet-sizer examples/warehouse.csv --target 90% --max-fleet 8
-
-```text
-robots  orders/hour  wait/order (s)  robots in line
-     1       43.902           0.000           0.000
-     2       67.706          24.341           0.457
-     3       82.195          49.394           1.127
-     4       91.731          74.980           1.910
-     5       98.363         100.994           2.759
-     6      103.164         127.373           3.650
-     7      106.744         154.077           4.568
-     8      109.472         181.078           5.506
-
-Target: 108.000 orders an hour. The busiest station, "packing east", has a capacity of 120.000 orders an hour.
-Recommended fleet: 8 robots, for 109.472 orders an hour.
-```
-
-The line after the table says what the share comes to, and ends the output if no fleet up to
-`--max-fleet` reaches it. A share above 100 is refused, as any target beyond the capacity is. So is
-`100%`, wherever a fleet can only approach the capacity.
+**A list without driving gives too few robots.** This one has no `drive_seconds` column, so its
+robots get from one station to the next in no time. Add that column before you size a real floor.
 
 ## Driving and benches
 A list may have either of two more columns, or both:
-- `drive_seconds` is the average drive to the station, for each visit, and blank means 0. It counts
-  even at a station with no service time.
-- `benches` is how many robots the station serves at once, from 1 to 1000, and blank means 1. The
-  benches share one line.
+- `drive_seconds` is the average drive to the station, for each visit. It counts even at a station
+  with no service time.
+- `benches` is how many robots the station serves at once. The benches share one line.
+
+This is examples/floor.csv, where a blank cell means no driving, or one bench:
 
 ```text
 station,service_seconds,visits_per_order,drive_seconds,benches
@@ -120,18 +79,81 @@ Recommended fleet: 12 robots, for 104.102 orders an hour.
 Robots on average: 6.940 driving, 3.759 being served, 1.300 in line.
 ```
 
-The last line follows a recommendation whenever the header has either column, and shows whether to
-shorten the drives or add benches. The wait and the robots in line never count driving, and both are
-0.000 while every working station has a bench for each robot.
+The last line shows whether to shorten the drives or add benches. It follows a recommendation
+whenever the header has either column, even if all of that column's cells are blank. The wait and
+the robots in line never count driving, and both are 0.000 while every working station has a bench
+for each robot.
 
-A working station's capacity is 3600 × benches / (service time × visits), and the busiest station is
-the one with the lowest. Here that's packing, at 120 orders an hour. Driving has no capacity.
+## The target and the capacity
+A station is *working* if its service time and its visits are both above 0. Its capacity is then
+3600 × benches / (service time × visits) orders an hour, and the *busiest* station is the one with
+the lowest. Driving has no capacity. In the two examples, the busiest stations are packing east and
+packing, and each has a capacity of 120 orders an hour.
+
+A target above the busiest station's capacity is refused, and that station is named. Both examples
+also refuse exactly 120, which a fleet can approach but never reach. The capacity is only reached if
+just one station is working and an order has no driving. Then it takes a robot for each bench.
+
+To compare layouts, give `--target` a share, such as `90%` or `87.5%`. It stands for that many
+hundredths of the busiest station's capacity.
+
+    tmp/fleet-sizer examples/warehouse.csv --target 90% --max-fleet 8
+
+This prints the first example's table, and then these lines:
+
+```text
+Target: 108.000 orders an hour. The busiest station, "packing east", has a capacity of 120.000 orders an hour.
+Recommended fleet: 8 robots, for 109.472 orders an hour.
+```
+
+The first of them says what the share comes to, and ends the output if no fleet up to `--max-fleet`
+reaches it. A share above 100 is refused, as any target beyond the capacity is. So is `100%`,
+wherever a fleet can only approach the capacity.
+
+## Rules for the list
+The list is a CSV file in UTF-8. It has a header, and then a row for each station.
+
+| Column | Is it needed? | What its cells hold |
+|-|-|-|
+| `station` | Yes | A name, which can't be blank or repeated. |
+| `service_seconds` | Yes | A number, which may be 0. |
+| `visits_per_order` | Yes | A number, which may be 0. |
+| `drive_seconds` | No | A number. A blank cell means 0. |
+| `benches` | No | A number that's whole, from 1 to 1000. A blank cell means 1. |
+
+- **Numbers** are digits with an optional decimal point. They may be of any length, and have no sign
+  or exponent.
+- **Stations.** At least one has to be working, and every row is checked, even if its station isn't.
+  Names that differ only in the case of A to Z are the same name, and the later one is refused.
+- **Columns** may be in any order and any case, but two can't have the same name. A row that isn't
+  blank needs a cell for each column, and no more.
+- **Other columns** are ignored. A last line on standard error names them, so that a misspelled one
+  shows, as in `fleet-sizer: ignored columns: "drive seconds", "Note"`. It changes neither the exit
+  code nor standard output.
+- **Blank rows and spaces** around a cell's text are ignored. That includes no-break spaces and the
+  zero-width U+200B, U+2060 and U+FEFF. A quoted cell can't have spaces outside its quotes.
+- **Ditto marks** are refused. A quoted cell, such as a note, may run over several lines, but not if
+  its text, after any spaces, begins with a comma or a line break. That's how CSV reads a lone `"`
+  that was meant as a ditto mark. The rule only looks at how the cell begins. So a real note that
+  begins that way is refused too, and a stray quote mark with text after it, as in `"same`, still
+  hides the rows up to a later cell that ends with one. The rule covers every cell, even in the
+  header or a row that's otherwise blank. For it, a line break is LF or CR LF, and a CR alone counts
+  as a space.
+
+## Exit codes
+| Exit code | Meaning |
+|-|-|
+| 0 | A fleet is recommended. |
+| 1 | No fleet up to `--max-fleet` meets the target. The table is still printed. |
+| 2 | The options or the list of stations can't be used. |
+| 3 | No fleet of any size could meet the target, and the message names the busiest station. |
+| 101 | Some output couldn't be written, whatever the verdict. That includes a closed pipe. |
+| 102 | Memory ran out. |
 
 ## How it works
 Each robot carries one order at a time, and there's always another order. Each bench serves one
 robot at a time, with service times that vary exponentially around the listed average. Robots never
-hold each other up while driving. **Without `drive_seconds`, driving takes no time,** so a real
-floor needs more robots to cover that.
+hold each other up while driving.
 
 Buzen's method (src/buzen.stet) totals the weights of all placements of the robots, one station at a
 time. The first example's total overflows a hardware float at about 200 robots, so the recurrence
@@ -148,16 +170,8 @@ takes a step for each of them, and 32 bytes for each while it's being added. A h
 ten benches each, with driving and 100,000 robots, took a second.
 
 ## What's proved
-Most proofs start from the stations as they were read, and stop before anything is printed. Apart
-from the first three points below, reading the list, passing it from one step to the next and
-printing the answers are only tested.
-
-**The list and the output**
-- No two stations that were read have the same name, even ignoring the case of A to Z.
-- If a list is accepted and ignored columns were found in it, the line on them is always issued,
-  whatever the verdict. Finding them, the line's words and its coming last are only tested.
-- The command returns 101 exactly when a write of its answer has failed, and the answer is printed
-  in no other way. That `--help` is written the same way is only tested.
+The proofs are about the steps from the stations, as they were read, to the figures and the verdict.
+They also cover three rules for the list and the output.
 
 **Rounding**
 - A decimal is read as its exact value, and no other text is taken for a number.
@@ -187,7 +201,8 @@ averages add up to the fleet exactly. It takes as given that the warehouse spend
 placement in proportion to its weight.
 
 **The verdict**
-- A target is a number above 0, with one `%` after it for a share, and no other text is taken for one.
+- A target is a number above 0, with one `%` after it for a share, and no other text is taken for
+  one.
 - The target that's judged is the exact value of what was typed for `--target`. For a share, it's
   exactly that many hundredths of the lowest capacity on the list.
 - A target is refused exactly when no fleet of any size could meet it with no rounding. The station
@@ -202,10 +217,16 @@ placement in proportion to its weight.
 - With the same stations and `--max-fleet`, if a share gets a fleet, then every smaller share gets
   one that's no larger.
 
-**Memory** grows with the largest fleet, and not with the fleet times the stations or the benches.
-Two parts of that are proved: the recurrence ends with one total for each fleet size, and the loop
-that adds a station to those totals allocates nothing. The rest is only measured, including the
-work on driving and the room for a station's benches.
+**The list and the output**
+- No two stations that were read have the same name, even ignoring the case of A to Z.
+- If a list is accepted and ignored columns were found in it, the line on them is always issued,
+  whatever the verdict.
+- The command returns 101 exactly when a write of its answer has failed, and the answer is printed
+  in no other way.
+
+**Memory**
+- The recurrence ends with one total for each fleet size.
+- The loop that adds a station to those totals allocates nothing.
 
 **No input makes the program panic,** apart from the two checks below. In particular no total is
 zero, and every number can be converted to a float. That doesn't cover running out of memory or
@@ -218,22 +239,34 @@ other for their ratio to be taken. Otherwise the program stops, so neither can l
 figure.
 
 ## What's only tested
-- Reading the options and the CSV, that main passes the stations, their driving and `--max-fleet` to
-  the proved functions, and that it reports their answers. Generated lists try other columns, notes
-  and ditto marks, spaces around cells, and names in different cases.
-- That the system's refusal of a write is noticed. test/lost_output.py cuts off a short answer at
-  every byte and a long one at some, and closes the pipe.
-- All that's printed, and the other exit codes. The built program's table is compared with mean
-  value analysis in 60-digit decimals, and with the formula for equal stations at 200,000 robots.
-  With driving and benches, it's compared with mean value analysis in exact fractions, for shares
-  too.
-- That a throughput or a capacity is rounded down wherever it's printed.
-- That the first of equally busy stations is the one named, and that its name can't control the
-  terminal.
-- The whole program's memory. test/memory.py measures it with many robots, many stations and many
-  benches, and allows 16 bytes for each fleet size and 512 for each station, above a fixed amount.
-- That one long number doesn't slow down the work on every station, nor a share's search through the
-  fleets, and that a floor of a thousand benches with 100,000 robots takes seconds.
+- **Reading the options and the list** is only tested, and so is finding the ignored columns.
+  Generated lists try other columns, notes and ditto marks, spaces around cells, and names in
+  different cases.
+- **Passing values from one step to the next** is only tested. The tests check that the proved
+  functions get the stations, their driving and `--max-fleet`, and that their answers are reported.
+- **All that's printed** is only tested, and so are the exit codes other than 101. The built
+  program's table is compared with mean value analysis in 60-digit decimals, and with the formula
+  for equal stations at 200,000 robots. With driving and benches, it's compared with mean value
+  analysis in exact fractions, for shares too. The tests also check that:
+  - a throughput or a capacity is rounded down wherever it's printed;
+  - the first of equally busy stations is the one named, and its name can't control the terminal;
+  - the line on ignored columns has the right words, and comes last.
+- **Noticing lost output.** The tests check that the system's refusal of a write is noticed, and
+  that `--help` is written in the same way as an answer. test/lost_output.py cuts off a short answer
+  at every byte and a long one at some, and closes the pipe.
+- **The whole program's memory** is only measured, including the work on driving and the room for a
+  station's benches. It grows with the largest fleet, and not with the fleet times the stations or
+  the benches. test/memory.py tries many robots, many stations and many benches, and allows 16 bytes
+  for each fleet size and 512 for each station, above a fixed amount.
+- **Speed** is only measured. One long number doesn't slow down the work on every station, nor a
+  share's search through the fleets, and a floor of a thousand benches with 100,000 robots takes
+  seconds.
 
-To run it all, use `stet prove --thorough` and `stet test --thorough --scripts`, which needs
-python3.
+## Working on the program
+src/main.stet reads the options and writes the output. It has listing.stet read the list,
+sizing.stet reach the verdict from buzen.stet's totals, and report.stet put that into words. The
+lemmas are in src/proofs/.
+
+Each module's tests are beside it, and src/tests/ tests the whole command, with a file for each
+subject. The scripts in test/ run the built program. To check everything, run
+`stet prove --thorough` and then `stet test --thorough --scripts`, which needs python3.
