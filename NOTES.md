@@ -28,29 +28,15 @@ None.
     counts too, so it doesn't get the quiet 141 of most tools.
 
 ## Other rules
-- The target is never rounded, and nor are the stations' numbers before they're multiplied. So 45
-  seconds and 0.666666666666667 visits don't allow 120 orders an hour.
-- The line that restates a share is rounded down, but the fleet has to meet the unrounded target. So
-  a row may show the same figure as that line and still fall short.
+- A target's number is written as the list's numbers are, and a share's `%` follows it directly.
+- The stations' numbers aren't rounded before they're multiplied. So 45 seconds and
+  0.666666666666667 visits don't allow 120 orders an hour.
 - Only the refusal of a target that's exactly at the capacity says that a fleet can approach it but
   never reach it.
-- The line on where the robots are depends only on the header, so it's printed even if every cell in
-  `drive_seconds` and `benches` is blank. Its figures are rounded down, so their sum may be up to
-  0.002 short of the fleet.
-- The table shows the computed throughput, so a large fleet's row may show a capacity that's refused
+- A printed figure doesn't decide the verdict. A row may show the same figure as the line that
+  restates a share and still fall short, and a large fleet's row may show a capacity that's refused
   as a target.
+- The three figures for where the robots are may add up to as much as 0.002 less than the fleet.
 - A float holds about 19 digits, so any digits that a figure has beyond those mean nothing.
-- A number is digits with an optional decimal point, of any length, with no sign or exponent. The
-  target has to be above 0, and a share is such a number followed directly by one `%`.
-- A service time or a number of visits may be 0, but some station needs both above 0.
-- `benches` is written as any other number is, and has to be whole, from 1 to 1000. It and
-  `drive_seconds` are checked on every row, even one whose station isn't working.
-- A station's name can't be blank or repeated. Names that differ only in the case of A to Z are the
-  same name, and the later one is refused. Names are printed as typed.
-- The CSV's columns may be in any order and any case. Other columns, blank rows and spaces around a
-  cell's text are ignored, including no-break ones and the zero-width U+200B, U+2060 and U+FEFF. A
-  quoted cell can't have spaces outside its quotes.
-- The names of ignored columns are escaped as a station's name is.
-- The rule on lone quote marks covers every cell, even in the header or a row that's otherwise
-  blank. A line break is LF or CR LF, and a CR alone counts as a space.
-- Two columns can't have the same name, and a row that isn't blank needs a cell for each column.
+- The names of stations and of ignored columns are printed as typed, except that characters which
+  could control the terminal are escaped.
