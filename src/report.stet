@@ -31,7 +31,8 @@ fn row(totals: Totals, fleet: Fleet) -> List<Text> {
 }
 
 // Returns what follows the table, which is empty if there's neither a share nor a fleet to give.
-pub fn closing_lines(
+// It's inline for the prover, which otherwise takes minutes longer over main's `never panics`.
+pub inline fn closing_lines(
   goal: Goal,
   totals: Totals,
   recommended: Fleet?,
